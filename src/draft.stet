@@ -1,0 +1,80 @@
+// The draft: on each turn, a performer keeps one hoop and tosses a cheaper one to the other.
+import ./hoop { Deal, Hoop, HoopId, hoop_count }
+
+// Two hoops are left over, so that even the last turn is a choice.
+pub const turn_count = 6
+
+pub type Performer = you | rival
+pub type Place = rack | held(Performer)
+pub data Move { keep: HoopId, toss: HoopId }
+pub type Refusal = draft_over | taken(HoopId) | not_cheaper
+
+pub table Performer.other(self) -> Performer {
+  :you   => :rival
+  :rival => :you
+}
+
+pub type Draft {
+  pub readonly hoops: Deal,
+  pub readonly places: List<Place>,
+  pub readonly opener: Performer,
+  pub readonly turns_taken: Int,
+}
+  claim @places.size == hoop_count and 0 <= @turns_taken <= turn_count
+
+  // Each performer gains exactly one hoop on every turn.
+  claim @places.count(place => place == :held(:you)) == @turns_taken
+  claim @places.count(place => place == :held(:rival)) == @turns_taken
+
+pub fn Draft.new(take hoops: Deal, opener: Performer) -> Draft {
+  Draft { hoops, places: List.filled(hoop_count, Place.rack), opener, turns_taken: 0 }
+}
+
+pub fn Draft.is_over(self) -> Bool { @turns_taken == turn_count }
+
+// The order snakes, to make up for the opener's first pick.
+pub fn Draft.mover_on(self, turn: Int) -> Performer {
+  if turn is 0 | 3 | 4 { @opener } else { @opener.other() }
+}
+
+pub fn Draft.mover(self) -> Performer { @mover_on(@turns_taken) }
+
+pub fn Draft.hoops_in(self, place: Place) -> List<Hoop> {
+  @hoops.filter(hoop => @places[hoop.id] == place)
+}
+
+pub fn Draft.hand(self, performer: Performer) -> List<Hoop> { @hoops_in(:held(performer)) }
+
+pub fn Draft.play(edit self, move: Move) {
+  claim succeeds
+    == (old @turns_taken < turn_count
+      and old @places[move.keep] == :rack
+      and old @places[move.toss] == :rack
+      and @hoops[move.toss].applause < @hoops[move.keep].applause)
+  claim if fails { identical(self, old self) }
+  claim @hoops == old @hoops and @opener == old @opener
+  claim if succeeds {
+    @turns_taken == old @turns_taken + 1
+      and @places[move.keep] == :held((old self).mover())
+      and @places[move.toss] is :held(receiver)
+      and receiver != (old self).mover()
+      and every id in 0..hoop_count {
+        id == move.keep or id == move.toss or @places[id] == (old @places)[id]
+      }
+  }
+
+  // A hoop that you hold stays yours.
+  claim every id in 0..hoop_count {
+    if (old @places)[id] != :rack { @places[id] == (old @places)[id] }
+  }
+
+  if @is_over() { fail Refusal.draft_over }
+  if @places[move.keep] != :rack { fail Refusal.taken(move.keep) }
+  if @places[move.toss] != :rack { fail Refusal.taken(move.toss) }
+  if @hoops[move.toss].applause >= @hoops[move.keep].applause { fail Refusal.not_cheaper }
+
+  mover = @mover()
+  @places[move.keep] = :held(mover)
+  @places[move.toss] = :held(mover.other())
+  @turns_taken += 1
+}
