@@ -1,0 +1,74 @@
+import ./fixtures { hoops_with }
+import ./hoop { Limit }
+
+// Every ascending list of up to `most` limits.
+fn all_limit_lists(most: Int) -> List<List<Limit>> {
+  var lists: List<List<Limit>> = [[]], done = 0
+  while done < lists.size {
+    limits = lists[done]
+    done += 1
+    if limits.size == most { continue }
+    for limit in (limits.last() else 2)..=9 { lists.push(limits + [Limit(limit)]) }
+  }
+
+  lists
+}
+
+// Follows every possible push on every beat, and says whether all such shows lose a hoop within 100
+// beats. A state has a decimal digit for each hoop: the beats that it has left.
+fn every_show_drops_one(limits: [Limit]) -> Bool {
+  var fresh = 0
+  for at, limit in limits { fresh += limit * 10.pow(at) }
+
+  var states = Set.of([fresh])
+  for _ in 0..100 {
+    var survivors = Set<Int>()
+    for state in states {
+      for push in 0..limits.size {
+        var next = 0, unit = 1, all_up = true
+        for at, limit in limits {
+          left = if at == push { limit } else { state / unit % 10 - 1 }
+          if left == 0 { all_up = false }
+          next += left * unit
+          unit *= 10
+        }
+
+        if all_up { survivors.add(next) }
+      }
+    }
+
+    states = survivors
+  }
+
+  states.is_empty()
+}
+
+test "finds a routine where taking turns would fail" {
+  expect safe_routine(hoops_with([2, 4, 4])) == [0, 2, 0, 1]
+}
+
+test "limits of 2 and 3 leave no room for a third hoop, though the load is under 100%" {
+  hoops = hoops_with([2, 3, 9])
+  expect load_percent(hoops) == 95
+  expect safe_routine(hoops) is none
+}
+
+test "no hoops have no routine" { expect safe_routine([]) is none }
+
+test "for every hand of up to six hoops, there's a safe routine or no show survives" {
+  lists = all_limit_lists(6)
+  expect lists.size == 3003
+  for limits in lists[1..] {
+    hoops = hoops_with(limits)
+    if safe_routine(hoops) is some(routine) {
+      expect hoops.all(hoop => stays_up(routine, hoop))
+    } else {
+      expect every_show_drops_one(limits)
+    }
+  }
+}
+
+test "the order of the hoops doesn't decide whether there's a routine" (drawn: [Limit; 6]) {
+  expect (safe_routine(hoops_with(drawn)) is none)
+    == (safe_routine(hoops_with(drawn.sorted())) is none)
+}
