@@ -21,3 +21,16 @@ pub fn random_draft(seed: Int, opener: Performer, turns: Int = turn_count) -> Dr
 
   draft
 }
+
+// Every ascending list of up to `most` limits.
+pub fn all_limit_lists(most: Int) -> List<List<Limit>> {
+  var lists: List<List<Limit>> = [[]], done = 0
+  while done < lists.size {
+    limits = lists[done]
+    done += 1
+    if limits.size == most { continue }
+    for limit in (limits.last() else 2)..=9 { lists.push(limits + [Limit(limit)]) }
+  }
+
+  lists
+}

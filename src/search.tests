@@ -1,18 +1,5 @@
-import ./fixtures { hoops_with }
+import ./fixtures { all_limit_lists, hoops_with }
 import ./hoop { Limit }
-
-// Every ascending list of up to `most` limits.
-fn all_limit_lists(most: Int) -> List<List<Limit>> {
-  var lists: List<List<Limit>> = [[]], done = 0
-  while done < lists.size {
-    limits = lists[done]
-    done += 1
-    if limits.size == most { continue }
-    for limit in (limits.last() else 2)..=9 { lists.push(limits + [Limit(limit)]) }
-  }
-
-  lists
-}
 
 // Follows every possible push on every beat, and says whether all such shows lose a hoop within 100
 // beats. A state has a decimal digit for each hoop: the beats that it has left.
