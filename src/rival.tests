@@ -1,0 +1,62 @@
+import ./fixtures { hoops_with, random_draft }
+
+fn final_lead(draft: Draft, outlook: Outlook, performer: Performer) -> Int {
+  outlook.best_score(set_of(draft.hand(performer)))
+    - outlook.best_score(set_of(draft.hand(performer.other())))
+}
+
+// Plays out every move that the draft accepts, with no pruning.
+fn plain_lead(draft: Draft, outlook: Outlook, performer: Performer) -> Int {
+  if draft.is_over() { return final_lead(draft, outlook, performer) }
+
+  var leads = List<Int>()
+  for keep in draft.hoops_in(:rack) {
+    for toss in draft.hoops_in(:rack) {
+      var next = copy draft
+      next.play(Move { keep: keep.id, toss: toss.id }) catch _ { continue }
+      leads.push(plain_lead(next, outlook, performer))
+    }
+  }
+
+  (if draft.mover() == performer { leads.max() } else { leads.min() }) else panic("there's a move")
+}
+
+test "the star's moves are as good as any, over the last three turns" {
+  for seed in 0..8 {
+    var draft = random_draft(seed, :you, turns: 3), rng = random.new(seed)
+    outlook = Outlook.new(draft.hoops)
+    best = plain_lead(draft, outlook, :you)
+    while not draft.is_over() {
+      draft.play(choose_move(draft, outlook, :star, edit rng))
+      expect plain_lead(draft, outlook, :you) == best
+    }
+  }
+}
+
+test "every rival tosses the hoop that clashes, and not the cheapest" {
+  // You hold five hoops of limit 6. Of K, L, M and N, only L won't fit beside them.
+  var draft = Draft.new(hoops_with([6, 6, 9, 9, 6, 9, 6, 9, 6, 9, 9, 3, 9, 9]), :you)
+  for (keep, toss) in [(0, 2), (3, 4), (5, 6), (1, 7), (8, 9)] { draft.play(Move { keep, toss }) }
+  expect draft.mover() == :rival
+
+  var rng = random.new(1)
+  expect choose_move(draft, Outlook.new(draft.hoops), each(Skill.all), edit rng)
+    == Move { keep: 10, toss: 11 }
+}
+
+test "the pro outdrafts the rookie, and both only make legal moves" {
+  var pro_wins = 0
+  for seed in 0..20 {
+    var draft = random_draft(seed, if seed % 2 == 0 { :you } else { :rival }, turns: 0)
+    var rng = random.new(seed)
+    outlook = Outlook.new(draft.hoops)
+    while not draft.is_over() {
+      skill: Skill = if draft.mover() == :rival { :pro } else { :rookie }
+      draft.play(choose_move(draft, outlook, skill, edit rng))
+    }
+
+    if final_lead(draft, outlook, :rival) > 0 { pro_wins += 1 }
+  }
+
+  expect pro_wins >= 15
+}
