@@ -13,6 +13,8 @@ pub type Limit = Int where 2 <= it <= 9
 
 pub data Hoop { id: HoopId, applause: Applause, limit: Limit }
 
+pub fn letter(id: HoopId) -> Char { Char(u8('A' + id)) }
+
 // A duel's hoops, dearest first. No two are worth the same, so of any two, one can be tossed.
 pub type Deal = List<Hoop> where is_deal(it)
 

@@ -1,12 +1,34 @@
 // Keep Every Hoop Up: a drafting duel, played a line at a time.
 import cli
+import io
+import ./duel { Duel }
+import ./rival { Skill }
 
 // Draft hoops against the computer, then write a routine that keeps them up.
-data Options {}
+data Options {
+  seed: Int?,           // play deal number N, and not a random one
+  rival: Skill = :pro,  // how well the computer drafts
+}
 
-Options is cli.Cli
+Options is cli.Cli { rival as "--rival" }
+
+// Keeps a random deal's number short enough to type again.
+const random_deals = 1_000_000
+
+fn print(lines: [Text]) {
+  for line in lines { Console.print(line) }
+}
 
 fn main() -> u8 {
-  _ = cli.read<Options>("hoops") catch e { return cli.report(e) }
+  options = cli.read<Options>("hoops") catch e { return cli.report(e) }
+  var duel = Duel.new(options.seed else Random.below(random_deals), options.rival)
+  print(duel.opening())
+
+  var input = io.stdin()
+  while not duel.is_over() {
+    line = input.read_line() catch e { return io.report(2, "hoops: {e}") }
+    print(if line is some(typed) { duel.respond(typed) } else { duel.quit() })
+  }
+
   0
 }

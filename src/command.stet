@@ -1,0 +1,37 @@
+// Reads what the player types.
+import ./hoop { HoopId }
+
+// Each word has a letter after N, so none can be mistaken for a row of hoops.
+pub type Word = help | look | pass | quit
+
+pub type Command = blank | word(Word) | hoops(List<HoopId>) | unknown
+
+pub fn parse(line: [u8]) -> Command {
+  text = line.trim().lower_ascii()
+  if text.is_empty() { return :blank }
+  if Word.from_name(text.utf8_lossy()) is some(word) { return :word(word) }
+
+  var ids = List<HoopId>()
+  for byte in text {
+    if byte.is_space() or byte == ',' { continue }
+    ids.push(HoopId.of(Int(byte) - 'a') else return :unknown)
+  }
+
+  if ids.is_empty() { :unknown } else { :hoops(ids) }
+}
+
+test "hoops may be typed in either case, together or apart" {
+  expect parse(each("A N", "an", " a,\tN ")) == :hoops([0, 13])
+}
+
+test "no word spells a row of hoops" {
+  word = each(Word.all)
+  expect parse(word.name.upper_ascii()) == :word(word)
+  expect word.name.bytes.any(byte => byte > 'n')
+}
+
+test "anything else is blank or unknown" {
+  expect parse("  ") == :blank
+  expect parse(each("a o", "a1", ",", "é", "help me")) == :unknown
+  expect parse([0xff]) == :unknown
+}

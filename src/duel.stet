@@ -1,0 +1,129 @@
+// One duel, from the deal to the verdict. It takes the player's lines and returns the lines to
+// print.
+import random
+import ./board { board, describe }
+import ./command { parse }
+import ./draft { Draft, Move, Refusal, turn_count }
+import ./hoop { HoopId, deal, letter }
+import ./outlook { Outlook, set_of }
+import ./rival { Skill, choose_move }
+
+const rules: Str = """
+  Each hoop has its applause, and a limit: the most beats from one push to the
+  next. On your turn, keep one hoop and toss a cheaper one to your rival. When
+  you each hold six, write a routine that repeats, with one push on each beat.
+  A hoop that stays up earns its applause. One that falls costs you as much.
+  """
+
+const commands: Str = """
+  In the draft
+    C H     keep hoop C, and toss hoop H
+    pass    let your rival open the draft
+  At any time
+    look    see the hoops again
+    help    see this page
+    quit    leave the ring
+  """
+
+type Stage = drafting | over
+
+pub type Duel { seed: Int, skill: Skill, draft: Draft, outlook: Outlook, stage: Stage = :drafting }
+
+pub fn Duel.new(seed: Int, skill: Skill) -> Duel {
+  var rng = random.new(seed)
+  hoops = deal(edit rng)
+  Duel { seed, skill, draft: Draft.new(hoops, :you), outlook: Outlook.new(hoops) }
+}
+
+pub fn Duel.is_over(self) -> Bool { @stage == :over }
+
+pub fn Duel.opening(self) -> List<Text> {
+  title = "KEEP EVERY HOOP UP: deal {@seed}, against the {@skill.name}"
+  [title, "", rules, "Type help for the commands."] + @situation()
+}
+
+pub fn Duel.respond(edit self, line: [u8]) -> List<Text> {
+  require not @is_over()
+
+  match parse(line) {
+    :blank => [@prompt()]
+    :unknown => ["Type hoops by their letters, or type help for the commands."]
+    :word(:help) => [rules, "", commands, "", @prompt()]
+    :word(:look) => @situation()
+    :word(:pass) => @pass()
+    :word(:quit) => @quit()
+    :hoops(ids) => @take_turn(ids)
+  }
+}
+
+pub fn Duel.quit(edit self) -> List<Text> {
+  @stage = :over
+  ["You leave the ring."]
+}
+
+fn Duel.situation(self) -> List<Text> { board(@draft) + [@prompt()] }
+
+fn Duel.prompt(self) -> Text {
+  if @draft.is_over() { return "The draft is over." }
+
+  order = List.filled_by(turn_count, turn => @draft.mover_on(turn).name)[@draft.turns_taken + 1..]
+  later = if order.is_empty() { "the last" } else { "then: {order.join(", ")}" }
+  rack = @draft.hoops_in(:rack)
+  example = "{letter(rack[0].id)} {letter(rack[rack.size - 1].id)}"
+  "Your turn ({later}).\nType a hoop to keep and a cheaper one to toss, such as {example}."
+}
+
+fn Duel.pass(edit self) -> List<Text> {
+  if @draft.turns_taken > 0 { return ["You can only pass before the first turn."] }
+
+  @draft = Draft.new(@draft.hoops, :rival)
+  @hand_over()
+}
+
+fn Duel.take_turn(edit self, ids: [HoopId]) -> List<Text> {
+  [keep, toss] = ids else return ["Name two hoops: one to keep, then a cheaper one to toss."]
+  move = Move { keep, toss }
+  @draft.play(move) catch refusal { return [explain(refusal, move)] }
+
+  ["You keep {describe(@draft.hoops[keep])} and toss {describe(@draft.hoops[toss])}."]
+    + @hand_over()
+}
+
+fn explain(refusal: Refusal, move: Move) -> Text {
+  match refusal {
+    :draft_over => "The draft is over."
+    :taken(id) => "{letter(id)} has already left the rack."
+    :not_cheaper =>
+      "{letter(move.toss)} isn't cheaper than {letter(move.keep)}. Name the one to keep first."
+  }
+}
+
+// Lets the rival move until it's the player's turn, or the draft ends.
+fn Duel.hand_over(edit self) -> List<Text> {
+  var lines = List<Text>()
+  while not @draft.is_over() and @draft.mover() == :rival { lines += @rival_turn() }
+
+  lines + @situation()
+}
+
+// Each turn has its own random numbers, so the same deal and moves always get the same replies.
+fn Duel.computer_move(self, skill: Skill) -> Move {
+  var rng = random.stream(@seed, @draft.turns_taken)
+  choose_move(@draft, @outlook, skill, edit rng)
+}
+
+fn Duel.your_hoops_fit(self) -> Bool { @outlook.sacrifices(set_of(@draft.hand(:you))).is_empty() }
+
+fn Duel.rival_turn(edit self) -> List<Text> {
+  fitted = @your_hoops_fit()
+  move = @computer_move(@skill)
+  @draft.play(move) catch _ { panic("the rival only makes legal moves") }
+
+  kept = describe(@draft.hoops[move.keep])
+  var lines: List<Text> = ["Rival keeps {kept} and tosses {describe(@draft.hoops[move.toss])}."]
+  if fitted and not @your_hoops_fit() {
+    lines.push("That gift clashes! No routine can keep all of your hoops up now.")
+  }
+
+  lines
+}

@@ -1,0 +1,53 @@
+import ./search { safe_routine }
+
+fn Duel.say(edit self, line: Str) -> Text { @respond(line).join("\n") }
+
+test "the rival answers a turn with two of its own" {
+  var duel = Duel.new(7, :pro)
+  expect duel.respond("a n")[..3] == [
+    "You keep A (applause 20, limit 3) and toss N (applause 1, limit 8).",
+    "Rival keeps C (applause 18, limit 4) and tosses D (applause 17, limit 4).",
+    "Rival keeps G (applause 12, limit 9) and tosses L (applause 3, limit 7).",
+  ]
+  expect board(duel.draft).last_items(4) == [
+    "Your hoops     A   D   L    need at least 73% of the beats",
+    "  applause    20  17   3",
+    "  limit        3   4   7",
+    "",
+  ]
+}
+
+test "a refused line says why, and doesn't cost the turn" {
+  var duel = Duel.new(7, :pro)
+  _ = duel.say("a n")
+  before = duel.draft
+  expect duel.say("b") == "Name two hoops: one to keep, then a cheaper one to toss."
+  expect duel.say("b c") == "C has already left the rack."
+  expect duel.say("m b") == "B isn't cheaper than M. Name the one to keep first."
+  expect duel.say("b z") == "Type hoops by their letters, or type help for the commands."
+  expect duel.say("pass") == "You can only pass before the first turn."
+  expect duel.draft == before
+}
+
+test "passing lets the rival open" {
+  var duel = Duel.new(7, :pro)
+  expect duel.say("pass").contains("Your turn (then: you, rival, rival, you).")
+  expect duel.draft.turns_taken == 1
+}
+
+test "a gift is said to clash only if no routine can keep the hand up" {
+  var clashes = 0
+  for seed in 0..10 {
+    var duel = Duel.new(seed, :pro)
+    while not duel.draft.is_over() {
+      rack = duel.draft.hoops_in(:rack)
+      reply = duel.say("{letter(rack[0].id)} {letter(rack[1].id)}")
+      if reply.contains("clashes") {
+        clashes += 1
+        expect reply.count("clashes") == 1 and safe_routine(duel.draft.hand(:you)) is none
+      }
+    }
+  }
+
+  expect clashes > 0
+}

@@ -1,0 +1,17 @@
+// These tests run the real main on a simulated machine.
+import server/scenarios { run_command }
+
+test "the duel ends at quit, or at the end of the input" with scenarios {
+  scenarios.run(main, autostart: false, () => {
+    run = run_command("--seed 7 --rival rookie", input: each("", "quit\na n\n"))
+    expect run.exit_code == 0 and run.stderr == ""
+    expect run.stdout.starts_with("KEEP EVERY HOOP UP: deal 7, against the rookie\n")
+    expect run.stdout.ends_with("such as A N.\nYou leave the ring.\n")
+  })
+}
+
+test "a wrong option is refused" with scenarios {
+  scenarios.run(main, autostart: false, () => {
+    expect run_command(each("--rival clown", "--seed x")).exit_code == 2
+  })
+}
