@@ -6,7 +6,9 @@ import ./command { parse }
 import ./draft { Draft, Move, Refusal, turn_count }
 import ./hoop { HoopId, deal, letter }
 import ./outlook { Outlook, set_of }
+import ./rehearsal { rehearse }
 import ./rival { Skill, choose_move }
+import ./spin { Routine }
 
 const rules: Str = """
   Each hoop has its applause, and a limit: the most beats from one push to the
@@ -17,12 +19,14 @@ const rules: Str = """
 
 const commands: Str = """
   In the draft
-    C H     keep hoop C, and toss hoop H
-    pass    let your rival open the draft
+    C H        keep hoop C, and toss hoop H
+    pass       let your rival open the draft
+  After the draft
+    C H C J    rehearse this routine, as often as you like
   At any time
-    look    see the hoops again
-    help    see this page
-    quit    leave the ring
+    look       see the hoops again
+    help       see this page
+    quit       leave the ring
   """
 
 type Stage = drafting | over
@@ -52,7 +56,7 @@ pub fn Duel.respond(edit self, line: [u8]) -> List<Text> {
     :word(:look) => @situation()
     :word(:pass) => @pass()
     :word(:quit) => @quit()
-    :hoops(ids) => @take_turn(ids)
+    :hoops(ids) => if @draft.is_over() { @try_routine(ids) } else { @take_turn(ids) }
   }
 }
 
@@ -64,7 +68,10 @@ pub fn Duel.quit(edit self) -> List<Text> {
 fn Duel.situation(self) -> List<Text> { board(@draft) + [@prompt()] }
 
 fn Duel.prompt(self) -> Text {
-  if @draft.is_over() { return "The draft is over." }
+  if @draft.is_over() {
+    example = @draft.hand(:you).map(hoop => "{letter(hoop.id)}").join(" ")
+    return "Rehearse a routine of any length: type a hoop for each beat, such as {example}."
+  }
 
   order = List.filled_by(turn_count, turn => @draft.mover_on(turn).name)[@draft.turns_taken + 1..]
   later = if order.is_empty() { "the last" } else { "then: {order.join(", ")}" }
@@ -126,4 +133,12 @@ fn Duel.rival_turn(edit self) -> List<Text> {
   }
 
   lines
+}
+
+fn Duel.try_routine(self, routine: Routine) -> List<Text> {
+  if routine.first_where(id => @draft.places[id] != :held(:you)) is some(stray) {
+    return ["{letter(stray)} isn't one of your hoops."]
+  }
+
+  rehearse(@draft.hand(:you), routine)
 }

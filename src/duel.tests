@@ -51,3 +51,17 @@ test "a gift is said to clash only if no routine can keep the hand up" {
 
   expect clashes > 0
 }
+
+// Leaves you with A, B, D, E, I and L, whose limits are 3, 3, 4, 5, 6 and 7.
+fn drafted_duel() -> Duel {
+  var duel = Duel.new(7, :pro)
+  for line in ["a n", "b m", "e k"] { _ = duel.say(line) }
+  duel
+}
+
+test "after the draft, a row of your own hoops is rehearsed" {
+  var duel = drafted_duel()
+  expect duel.say("a b d").contains("This would score 30.")
+  expect duel.say("a b c") == "C isn't one of your hoops."
+  expect duel.say("a h") == "H isn't one of your hoops."
+}
