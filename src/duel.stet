@@ -6,8 +6,9 @@ import ./command { parse }
 import ./draft { Draft, Move, Refusal, turn_count }
 import ./hoop { HoopId, deal, letter }
 import ./outlook { Outlook, set_of }
-import ./rehearsal { rehearse }
+import ./rehearsal { rehearse, spell }
 import ./rival { Skill, choose_move }
+import ./show { perform }
 import ./spin { Routine }
 
 const rules: Str = """
@@ -23,15 +24,16 @@ const commands: Str = """
     pass       let your rival open the draft
   After the draft
     C H C J    rehearse this routine, as often as you like
+    go         perform the routine that you last rehearsed
   At any time
     look       see the hoops again
     help       see this page
     quit       leave the ring
   """
 
-type Stage = drafting | over
+type Stage = preparing | rehearsed(Routine) | over
 
-pub type Duel { seed: Int, skill: Skill, draft: Draft, outlook: Outlook, stage: Stage = :drafting }
+pub type Duel { seed: Int, skill: Skill, draft: Draft, outlook: Outlook, stage: Stage = :preparing }
 
 pub fn Duel.new(seed: Int, skill: Skill) -> Duel {
   var rng = random.new(seed)
@@ -52,6 +54,7 @@ pub fn Duel.respond(edit self, line: [u8]) -> List<Text> {
   match parse(line) {
     :blank => [@prompt()]
     :unknown => ["Type hoops by their letters, or type help for the commands."]
+    :word(:go) => @go()
     :word(:help) => [rules, "", commands, "", @prompt()]
     :word(:look) => @situation()
     :word(:pass) => @pass()
@@ -68,6 +71,10 @@ pub fn Duel.quit(edit self) -> List<Text> {
 fn Duel.situation(self) -> List<Text> { board(@draft) + [@prompt()] }
 
 fn Duel.prompt(self) -> Text {
+  if @stage is :rehearsed(routine) {
+    return "Type go to perform {spell(routine)}, or rehearse another."
+  }
+
   if @draft.is_over() {
     example = @draft.hand(:you).map(hoop => "{letter(hoop.id)}").join(" ")
     return "Rehearse a routine of any length: type a hoop for each beat, such as {example}."
@@ -135,10 +142,19 @@ fn Duel.rival_turn(edit self) -> List<Text> {
   lines
 }
 
-fn Duel.try_routine(self, routine: Routine) -> List<Text> {
+fn Duel.try_routine(edit self, routine: Routine) -> List<Text> {
   if routine.first_where(id => @draft.places[id] != :held(:you)) is some(stray) {
     return ["{letter(stray)} isn't one of your hoops."]
   }
 
-  rehearse(@draft.hand(:you), routine)
+  @stage = :rehearsed(routine)
+  rehearse(@draft.hand(:you), routine) + ["Type go to perform it, or rehearse another."]
+}
+
+fn Duel.go(edit self) -> List<Text> {
+  :rehearsed(routine) = @stage else return ["You haven't rehearsed a routine yet.", @prompt()]
+  rival_routine = @outlook.best_routine(set_of(@draft.hand(:rival)))
+  lines = perform(@draft, routine, rival_routine)
+  @stage = :over
+  lines
 }

@@ -65,3 +65,14 @@ test "after the draft, a row of your own hoops is rehearsed" {
   expect duel.say("a b c") == "C isn't one of your hoops."
   expect duel.say("a h") == "H isn't one of your hoops."
 }
+
+test "go performs the last routine that was accepted, and ends the duel" {
+  var duel = drafted_duel()
+  expect duel.say("go").starts_with("You haven't rehearsed a routine yet.")
+  for line in ["a", "a b d", "a b c"] { _ = duel.say(line) }
+
+  show = duel.say("go")
+  expect show.contains("You perform A B D (3 beats).")
+  expect show.contains("Your rival wins, 50 to 30.")
+  expect duel.is_over()
+}

@@ -1,6 +1,7 @@
 // Keep Every Hoop Up: a drafting duel, played a line at a time.
 import cli
 import io
+import tasks
 import ./duel { Duel }
 import ./rival { Skill }
 
@@ -19,6 +20,16 @@ fn print(lines: [Text]) {
   for line in lines { Console.print(line) }
 }
 
+// On a terminal, the show unfolds a line at a time. A very long one speeds up.
+fn print_finale(lines: [Text]) {
+  if not Terminal.is_terminal(:output) { return print(lines) }
+
+  for line in lines {
+    Console.print(line)
+    _ = tasks.sleep(min(250ms, 15s / lines.size))
+  }
+}
+
 fn main() -> u8 {
   options = cli.read<Options>("hoops") catch e { return cli.report(e) }
   var duel = Duel.new(options.seed else Random.below(random_deals), options.rival)
@@ -27,7 +38,8 @@ fn main() -> u8 {
   var input = io.stdin()
   while not duel.is_over() {
     line = input.read_line() catch e { return io.report(2, "hoops: {e}") }
-    print(if line is some(typed) { duel.respond(typed) } else { duel.quit() })
+    reply = if line is some(typed) { duel.respond(typed) } else { duel.quit() }
+    if duel.is_over() { print_finale(reply) } else { print(reply) }
   }
 
   0

@@ -1,5 +1,5 @@
 // These tests run the real main on a simulated machine.
-import server/scenarios { run_command }
+import server/scenarios { becomes_true, run_command, start_command }
 
 test "the duel ends at quit, or at the end of the input" with scenarios {
   scenarios.run(main, autostart: false, () => {
@@ -13,5 +13,16 @@ test "the duel ends at quit, or at the end of the input" with scenarios {
 test "a wrong option is refused" with scenarios {
   scenarios.run(main, autostart: false, () => {
     expect run_command(each("--rival clown", "--seed x")).exit_code == 2
+  })
+}
+
+test "on a terminal, the show unfolds over time" with scenarios {
+  scenarios.run(main, autostart: false, () => {
+    game = start_command("--seed 7", has_terminal: true)
+    game.type_text("a n\nb m\ne k\nabd\ngo\n")
+    expect becomes_true(1s, () => game.terminal_output().contains("You perform A B D"))
+    expect not game.terminal_output().contains("wins")
+    expect game.wait_for_exit(20s) == 0
+    expect game.terminal_output().contains("Your rival wins, 50 to 30.")
   })
 }

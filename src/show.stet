@@ -1,0 +1,109 @@
+// Plays both acts side by side, a line for each beat, and announces the verdict.
+import ./draft { Draft }
+import ./hoop { Hoop, letter }
+import ./judge { Verdict, judge }
+import ./rehearsal { spell }
+import ./spin { Routine, fall_beat, pushed_on }
+
+const legend: Str = """
+  (A) is a push, and > is the top of a routine. A number is the beats that a hoop
+  has left, so a 1 has to be pushed next. X is a fall.
+  """
+
+data Spinner { hoop: Hoop, fell: Size? }
+type Act { routine: read Routine, spinners: List<Spinner> }
+
+fn Act.new(hand: [Hoop], routine: Routine) -> Act {
+  Act { routine, spinners: hand.map(hoop => Spinner { hoop, fell: fall_beat(routine, hoop) }) }
+}
+
+// Long enough for every hoop to be tried by the gap where the routine repeats.
+fn Act.length(self) -> Int {
+  @routine.size + (@spinners.map(spinner => spinner.hoop.limit).max() else 0)
+}
+
+fn Act.cell(self, spinner: Spinner, beat: Size) -> Text {
+  hoop = spinner.hoop
+  is_pushed = pushed_on(@routine, beat) == hoop.id
+  if spinner.fell is some(fell) and fell <= beat {
+    return if fell == beat { " X " } else if is_pushed { "(.)" } else { " . " }
+  }
+
+  if is_pushed { return "({letter(hoop.id)})" }
+
+  var waited = 1
+  while waited <= beat and pushed_on(@routine, beat - waited) != hoop.id { waited += 1 }
+  " {hoop.limit - waited} "
+}
+
+fn Act.row(self, beat: Size) -> Text {
+  mark = if beat % @routine.size == 0 { ">" } else { " " }
+  "{mark}{@spinners.map(spinner => @cell(spinner, beat)).join("")}"
+}
+
+fn Act.names(self) -> Text {
+  @spinners.map(spinner => "  {letter(spinner.hoop.id)}").join("")
+}
+
+fn Act.limits(self) -> Text { @spinners.map(spinner => "  {spinner.hoop.limit}").join("") }
+
+fn Act.falls_on(self, beat: Size) -> List<Text> {
+  @spinners.filter(spinner => spinner.fell == beat).map(spinner => "{letter(spinner.hoop.id)}")
+}
+
+fn Act.tally(self) -> Text {
+  @spinners
+    .map(spinner => {
+      sign = if spinner.fell is none { "+" } else { "-" }
+      "{letter(spinner.hoop.id)} {sign}{spinner.hoop.applause}".pad_end(7)
+    })
+    .join("")
+}
+
+fn columns(label: Str, left: Str, right: Str, remark: Str = "") -> Text {
+  "{label.pad_start(5)}  {left.pad_end(19)} | {right.pad_end(19)}  {remark}".trim_end()
+}
+
+fn beat_line(yours: Act, rivals: Act, beat: Size) -> Text {
+  var cries = List<Text>()
+  your_falls = yours.falls_on(beat)
+  rival_falls = rivals.falls_on(beat)
+  if not your_falls.is_empty() { cries.push("You drop {your_falls.join(", ")}!") }
+  if not rival_falls.is_empty() { cries.push("Rival drops {rival_falls.join(", ")}!") }
+
+  columns("{beat + 1}", yours.row(beat), rivals.row(beat), cries.join(" "))
+}
+
+fn announce(verdict: Verdict) -> Text {
+  match verdict.winner {
+    some(:you) => "You win, {verdict.your_score} to {verdict.rival_score}. Take a bow!"
+    some(:rival) => "Your rival wins, {verdict.rival_score} to {verdict.your_score}."
+    none => "It's a tie at {verdict.your_score}. You share the bow."
+  }
+}
+
+pub fn perform(draft: Draft, your_routine: Routine, rival_routine: Routine) -> List<Text> {
+  yours = Act.new(draft.hand(:you), your_routine)
+  rivals = Act.new(draft.hand(:rival), rival_routine)
+  var lines: List<Text> = [
+    "",
+    "You perform {spell(your_routine)}.",
+    "Rival performs {spell(rival_routine)}.",
+    "",
+    legend,
+    "",
+    columns("", "  You", "  Rival"),
+    columns("hoop", yours.names(), rivals.names()),
+    columns("limit", yours.limits(), rivals.limits()),
+  ]
+  for beat in 0..max(yours.length(), rivals.length()) { lines.push(beat_line(yours, rivals, beat)) }
+
+  verdict = judge(draft, your_routine, rival_routine)
+  lines + [
+    "",
+    "You    {yours.tally()}= {verdict.your_score}",
+    "Rival  {rivals.tally()}= {verdict.rival_score}",
+    "",
+    announce(verdict),
+  ]
+}
