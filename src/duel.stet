@@ -5,7 +5,8 @@ import ./board { board, describe }
 import ./command { parse }
 import ./draft { Draft, Move, Refusal, turn_count }
 import ./hoop { HoopId, deal, letter }
-import ./outlook { Outlook, set_of }
+import ./judge { score }
+import ./outlook { HoopSet, Outlook, set_of }
 import ./rehearsal { rehearse, spell }
 import ./rival { Skill, choose_move }
 import ./show { perform }
@@ -25,7 +26,9 @@ const commands: Str = """
   After the draft
     C H C J    rehearse this routine, as often as you like
     go         perform the routine that you last rehearsed
+    solve      have the computer write your best routine
   At any time
+    hint       ask for a nudge
     look       see the hoops again
     help       see this page
     quit       leave the ring
@@ -45,7 +48,7 @@ pub fn Duel.is_over(self) -> Bool { @stage == :over }
 
 pub fn Duel.opening(self) -> List<Text> {
   title = "KEEP EVERY HOOP UP: deal {@seed}, against the {@skill.name}"
-  [title, "", rules, "Type help for the commands."] + @situation()
+  [title, "", rules, "Type hint if you're stuck, or help for the commands."] + @situation()
 }
 
 pub fn Duel.respond(edit self, line: [u8]) -> List<Text> {
@@ -56,9 +59,11 @@ pub fn Duel.respond(edit self, line: [u8]) -> List<Text> {
     :unknown => ["Type hoops by their letters, or type help for the commands."]
     :word(:go) => @go()
     :word(:help) => [rules, "", commands, "", @prompt()]
+    :word(:hint) => [if @draft.is_over() { @routine_hint() } else { @draft_hint() }]
     :word(:look) => @situation()
     :word(:pass) => @pass()
     :word(:quit) => @quit()
+    :word(:solve) => @solve()
     :hoops(ids) => if @draft.is_over() { @try_routine(ids) } else { @take_turn(ids) }
   }
 }
@@ -77,7 +82,8 @@ fn Duel.prompt(self) -> Text {
 
   if @draft.is_over() {
     example = @draft.hand(:you).map(hoop => "{letter(hoop.id)}").join(" ")
-    return "Rehearse a routine of any length: type a hoop for each beat, such as {example}."
+    return "Write a routine of any length, with a hoop for each beat, such as {example}.\n"
+      + "You'll see it rehearsed before you perform. For help, type hint or solve."
   }
 
   order = List.filled_by(turn_count, turn => @draft.mover_on(turn).name)[@draft.turns_taken + 1..]
@@ -126,7 +132,8 @@ fn Duel.computer_move(self, skill: Skill) -> Move {
   choose_move(@draft, @outlook, skill, edit rng)
 }
 
-fn Duel.your_hoops_fit(self) -> Bool { @outlook.sacrifices(set_of(@draft.hand(:you))).is_empty() }
+fn Duel.your_hand(self) -> HoopSet { set_of(@draft.hand(:you)) }
+fn Duel.your_hoops_fit(self) -> Bool { @outlook.sacrifices(@your_hand()).is_empty() }
 
 fn Duel.rival_turn(edit self) -> List<Text> {
   fitted = @your_hoops_fit()
@@ -154,7 +161,36 @@ fn Duel.try_routine(edit self, routine: Routine) -> List<Text> {
 fn Duel.go(edit self) -> List<Text> {
   :rehearsed(routine) = @stage else return ["You haven't rehearsed a routine yet.", @prompt()]
   rival_routine = @outlook.best_routine(set_of(@draft.hand(:rival)))
-  lines = perform(@draft, routine, rival_routine)
+  lines = perform(@draft, routine, rival_routine) + [@review(routine)]
   @stage = :over
-  lines
+  lines + ["To play this deal again: --seed {@seed} --rival {@skill.name}"]
+}
+
+fn Duel.review(self, performed: Routine) -> Text {
+  best = @outlook.best_score(@your_hand())
+  if score(@draft.hand(:you), performed) == best {
+    return "No routine scores more with your hoops."
+  }
+
+  "Your hoops could have scored {best}, with {spell(@outlook.best_routine(@your_hand()))}."
+}
+
+fn Duel.draft_hint(self) -> Text {
+  move = @computer_move(:pro)
+  "A pro would keep {describe(@draft.hoops[move.keep])} and toss {letter(move.toss)}."
+}
+
+// Says what to aim for, and leaves the routine to the player.
+fn Duel.routine_hint(self) -> Text {
+  hand = @your_hand()
+  dropped = @outlook.sacrifices(hand).map(hoop => "{letter(hoop.id)}")
+  plan = if dropped.is_empty() { "keep every hoop up" } else { "give up {dropped.join(", ")}" }
+  beats = @outlook.best_routine(hand).size.with_noun("beat", "beats")
+  "The best that you can score is {@outlook.best_score(hand)}: {plan}, in a routine of {beats}."
+}
+
+fn Duel.solve(edit self) -> List<Text> {
+  if not @draft.is_over() { return ["Finish the draft first, or type hint."] }
+
+  @try_routine(@outlook.best_routine(@your_hand()))
 }

@@ -1,3 +1,4 @@
+import ./command { Word }
 import ./search { safe_routine }
 
 fn Duel.say(edit self, line: Str) -> Text { @respond(line).join("\n") }
@@ -75,4 +76,69 @@ test "go performs the last routine that was accepted, and ends the duel" {
   expect show.contains("You perform A B D (3 beats).")
   expect show.contains("Your rival wins, 50 to 30.")
   expect duel.is_over()
+}
+
+test "the draft's hint is a legal move, and doesn't change the rival's replies" {
+  var hinted = Duel.new(7, :pro)
+  var unaided = copy hinted
+  move = hinted.computer_move(:pro)
+  expect hinted.say("hint").ends_with("and toss {letter(move.toss)}.")
+  expect hinted.say("solve") == "Finish the draft first, or type hint."
+
+  line = "{letter(move.keep)} {letter(move.toss)}"
+  reply = hinted.say(line)
+  expect reply.starts_with("You keep") and reply == unaided.say(line)
+}
+
+test "the routine's hint gives the target, and solve reaches it" {
+  var duel = drafted_duel()
+  expect duel.say("hint")
+    == "The best that you can score is 30: give up E, I, L, in a routine of 3 beats."
+  expect duel.say("solve").contains("This would score 30.")
+  expect duel.say("go").contains("No routine scores more with your hoops.")
+}
+
+test "after a weak act, the best one is shown" {
+  var duel = drafted_duel()
+  _ = duel.say("a")
+  expect duel.say("go").contains("Your hoops could have scored 30, with A B D (3 beats).")
+}
+
+// Something that a player might type.
+type Input = word(Word) | pair(HoopId, HoopId) | own_hoops(List<u8>) | noise(List<u8>)
+
+fn Duel.line_for(self, input: Input) -> List<u8> {
+  hand = @draft.hand(:you)
+  match input {
+    :word(word) => word.name.bytes
+    :pair(keep, toss) => "{letter(keep)}{letter(toss)}".bytes
+    :own_hoops(_) if hand.is_empty() => []
+    :own_hoops(picks) => picks.map(pick => u8('a' + hand[pick % hand.size].id))
+    :noise(bytes) => bytes
+  }
+}
+
+test "whatever is typed gets an answer, and the duel can still be finished" (
+  seed: Int,
+  early: List<Input>,
+  late: List<Input>,
+) {
+  var duel = Duel.new(seed, :pro)
+  for input in early {
+    expect not duel.respond(duel.line_for(input)).is_empty()
+    if duel.is_over() { return }
+  }
+
+  while not duel.draft.is_over() {
+    rack = duel.draft.hoops_in(:rack)
+    expect duel.say("{letter(rack[0].id)} {letter(rack[1].id)}").starts_with("You keep")
+  }
+
+  for input in late {
+    expect not duel.respond(duel.line_for(input)).is_empty()
+    if duel.is_over() { return }
+  }
+
+  _ = duel.say("solve")
+  expect duel.say("go").contains("No routine scores more with your hoops.")
 }

@@ -8,7 +8,7 @@ test "an overloaded hand gives up what costs least" {
   hand = set_of(sample_deal()[..4])
   expect outlook.sacrifices(hand).map(hoop => hoop.id) == [2]
   expect outlook.best_score(hand) == 14 + 13 - 12 + 11
-  expect outlook.best_routine(hand) == [0, 3, 0, 1]
+  expect outlook.best_routine(hand) == [0, 1, 0, 3]
 }
 
 test "the best score is what the judge gives, and no choice of hoops beats it" {

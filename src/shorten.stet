@@ -44,7 +44,7 @@ pub fn shortest_routine(hoops: [Hoop]) -> Routine? {
 
   // Trying each length would never end if there were no routine, so that's settled first.
   known = try safe_routine(hoops)
-  for length in hoops.size..known.size {
+  for length in hoops.size..=known.size {
     // A routine can start anywhere, so it may as well start with the first hoop.
     var sheet = Sheet { hoops, length, pushes: [0] }
     if not sheet.fill() { continue }
@@ -54,5 +54,5 @@ pub fn shortest_routine(hoops: [Hoop]) -> Routine? {
     return routine
   }
 
-  known
+  panic("the known routine's length has a routine")
 }
