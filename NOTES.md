@@ -16,3 +16,15 @@
 5. The show that I watch is the one that's scored: a hoop falls on the first beat that it has waited
    too long.
 6. When the computer says that no routine can do something, none can.
+
+## Other rules
+- The opener takes turns 1, 4 and 5, and the other performer takes 2, 3 and 6. Two hoops are left.
+- Applause runs from 1 to 20, and no two hoops in a deal have the same. Limits run from 2 to 9.
+- Every hoop is set spinning just before beat 1. A push can't lift a hoop that has fallen.
+- A routine names only your own hoops, has no rests, and may be of any length. It may leave a hoop
+  out, and that hoop then falls.
+- The show lasts until every hoop has been tried by the gap where its routine repeats. On a
+  terminal it unfolds a line at a time, in at most about 15 seconds.
+- Equal scores are a tie, and a score can be negative.
+- The same seed, rival and moves give the same duel, whether or not you ask for hints.
+- The end of the input is the same as `quit`. Both exit with 0, as a finished duel does.
