@@ -1,4 +1,5 @@
 import ./command { Word }
+import ./fixtures { hoops_with }
 import ./search { safe_routine }
 
 fn Duel.say(edit self, line: Str) -> Text { @respond(line).join("\n") }
@@ -141,4 +142,20 @@ test "whatever is typed gets an answer, and the duel can still be finished" (
 
   _ = duel.say("solve")
   expect duel.say("go").contains("No routine scores more with your hoops.")
+}
+
+test "after a pass you have the last turn, and a loose hand can all stay up" {
+  var duel = Duel.new(7, :pro)
+  duel.draft = Draft.new(hoops_with([9; 14]), :you)
+  duel.outlook = Outlook.new(duel.draft.hoops)
+
+  var reply = duel.say("pass")
+  for turn in 1..=3 {
+    expect reply.contains("Your turn (the last).") == (turn == 3)
+    rack = duel.draft.hoops_in(:rack)
+    reply = duel.say("{letter(rack[0].id)} {letter(rack[1].id)}")
+  }
+
+  expect duel.say("hint").ends_with("keep every hoop up, in a routine of 6 beats.")
+  expect duel.say("solve").contains("Safe: every hoop stays up.")
 }

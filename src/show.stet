@@ -19,7 +19,8 @@ fn Act.new(hand: [Hoop], routine: Routine) -> Act {
 
 // Long enough for every hoop to be tried by the gap where the routine repeats.
 fn Act.length(self) -> Int {
-  @routine.size + (@spinners.map(spinner => spinner.hoop.limit).max() else 0)
+  @routine.size
+    + (@spinners.map(spinner => spinner.hoop.limit).max() else panic("an act has hoops"))
 }
 
 fn Act.cell(self, spinner: Spinner, beat: Size) -> Text {
