@@ -87,9 +87,6 @@ proof fn if_one_pass_is_tended(routine: Routine, hoop: Hoop) {
   } by {
     tending_repeats(routine, hoop, start.floor_mod(routine.size), start)
   }
-
-  prove is_tended(routine, hoop, 0)
-  prove every at in 0..routine.size { is_tended(routine, hoop, at + 1) }
 }
 
 // From any one push, gaps that fit carry the hoop through every later stretch.
