@@ -24,7 +24,11 @@ you as much, so a gift with the wrong limit can wreck an act.
 | `look`, `help`, `quit` | see the hoops, see the rules, or leave |
 
 `--seed N` replays a deal. `--rival` chooses who drafts against you: the `rookie`, the `pro` (the
-default) or the `star`, who drafts perfectly. All three write the best routine for their hoops.
+default) or the `star`, who drafts perfectly. All three write a best-scoring routine for their hoops.
+
+The computer first chooses which hoops to keep up, by score alone, and then writes the shortest
+routine for those. Another choice of hoops may score as much in fewer beats.
+
 Here's a whole duel, lost by grabbing the dearest hoops:
 
     printf 'a n\nb m\ne k\nsolve\ngo\n' | tmp/main --seed 7
@@ -47,6 +51,7 @@ rule before it's used.
 **Only tested**
 - That the search finds a routine whenever there is one. This is tried for every set of up to six
   limits, against a model that follows every possible show.
-- That the computer's routines are the best and the shortest, and how well the rivals draft.
+- That the computer's routines score the most, and are the shortest for the hoops that they keep up.
+- How well the rivals draft.
 - Reading your lines, passing the right hoops and routines to the rehearsal and the judge, and all
   that's printed. The printed show is compared with a separate countdown for each hoop.

@@ -75,6 +75,7 @@ pub fn Outlook.sacrifices(self, hand: HoopSet) -> List<Hoop> {
   members(@hoops, hand - @prospect(hand).kept)
 }
 
+// The shortest routine for the kept hoops. Keeping others may score as much in fewer beats.
 pub fn Outlook.best_routine(self, hand: HoopSet) -> Routine {
   require hand != 0
 
