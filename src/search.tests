@@ -1,34 +1,6 @@
 import ./fixtures { all_limit_lists, hoops_with }
 import ./hoop { Limit }
-
-// Follows every possible push on every beat, and says whether all such shows lose a hoop within 100
-// beats. A state has a decimal digit for each hoop: the beats that it has left.
-fn every_show_drops_one(limits: [Limit]) -> Bool {
-  var fresh = 0
-  for at, limit in limits { fresh += limit * 10.pow(at) }
-
-  var states = Set.of([fresh])
-  for _ in 0..100 {
-    var survivors = Set<Int>()
-    for state in states {
-      for push in 0..limits.size {
-        var next = 0, unit = 1, all_up = true
-        for at, limit in limits {
-          left = if at == push { limit } else { state / unit % 10 - 1 }
-          if left == 0 { all_up = false }
-          next += left * unit
-          unit *= 10
-        }
-
-        if all_up { survivors.add(next) }
-      }
-    }
-
-    states = survivors
-  }
-
-  states.is_empty()
-}
+import ./model { every_show_drops_one }
 
 test "finds a routine where taking turns would fail" {
   expect safe_routine(hoops_with([2, 4, 4])) == [0, 2, 0, 1]
