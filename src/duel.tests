@@ -1,5 +1,6 @@
 import ./command { Word }
 import ./fixtures { hoops_with }
+import ./model { DraftModel }
 import ./search { safe_routine }
 
 fn Duel.say(edit self, line: Str) -> Text { @respond(line).join("\n") }
@@ -35,6 +36,26 @@ test "passing lets the rival open" {
   var duel = Duel.new(7, :pro)
   expect duel.say("pass").contains("Your turn (then: you, rival, rival, you).")
   expect duel.draft.turns_taken == 1
+}
+
+test "in a duel, the star's replies give nothing away, whoever opens" {
+  set_time_limit(120s)
+  var duel = Duel.new(5, :star)
+  outlook = copy duel.outlook
+  var model = DraftModel.new(outlook)
+  if each(false, true) {
+    best = model.lead(Draft.new(duel.draft.hoops, :rival))
+    _ = duel.say("pass")
+    expect model.lead(duel.draft) == best
+  }
+
+  while not duel.draft.is_over() {
+    rack = duel.draft.hoops_in(:rack)
+    var before_reply = copy duel.draft
+    before_reply.play(Move { keep: rack[1].id, toss: rack[3].id })
+    _ = duel.say("{letter(rack[1].id)} {letter(rack[3].id)}")
+    expect model.lead(duel.draft) == model.lead(before_reply)
+  }
 }
 
 test "a gift is said to clash only if no routine can keep the hand up" {

@@ -1,4 +1,5 @@
 import ./fixtures { hoops_with, random_draft }
+import ./model { DraftModel }
 
 fn final_lead(draft: Draft, outlook: Outlook, performer: Performer) -> Int {
   outlook.best_score(set_of(draft.hand(performer)))
@@ -30,6 +31,20 @@ test "the star's moves are as good as any, over the last three turns" {
       draft.play(choose_move(draft, outlook, :star, edit rng))
       expect plain_lead(draft, outlook, :you) == best
     }
+  }
+}
+
+test "the star gives nothing away on any of the six turns" {
+  set_time_limit(120s)
+  seed = each(0..3)
+  var draft = random_draft(seed, if seed % 2 == 0 { :you } else { :rival }, turns: 0)
+  var rng = random.new(seed)
+  outlook = Outlook.new(draft.hoops)
+  var model = DraftModel.new(outlook)
+  best = model.lead(draft)
+  while not draft.is_over() {
+    draft.play(choose_move(draft, outlook, :star, edit rng))
+    expect model.lead(draft) == best
   }
 }
 
