@@ -13,6 +13,12 @@ pub type Limit = Int where 2 <= it <= 9
 
 pub data Hoop { id: HoopId, applause: Applause, limit: Limit }
 
+pub spec fn are_distinct(hoops: [Hoop]) -> Bool {
+  every at in 0..hoops.size {
+    every later in at + 1..hoops.size { hoops[at].id != hoops[later].id }
+  }
+}
+
 pub fn letter(id: HoopId) -> Char { Char(u8('A' + id)) }
 
 // A duel's hoops, dearest first. No two are worth the same, so of any two, one can be tossed.

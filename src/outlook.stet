@@ -1,6 +1,6 @@
 // Works out the best act for every hand that a deal could give.
 import ./draft { turn_count }
-import ./hoop { Deal, Hoop, HoopId, Limit, hoop_count }
+import ./hoop { Deal, Hoop, HoopId, Limit, are_distinct, hoop_count }
 import ./search { safe_routine }
 import ./shorten { shortest_routine }
 import ./spin { Routine }
@@ -20,7 +20,9 @@ data Prospect { kept: HoopSet, score: Int }
 // `prospects` is indexed by hand. Sets that are too large to be a hand have none.
 pub type Outlook { hoops: Deal, prospects: List<Prospect?> }
 
-fn members(hoops: [Hoop], set: HoopSet) -> List<Hoop> {
+fn members(hoops: Deal, set: HoopSet) -> List<Hoop> {
+  claim are_distinct(result)
+
   hoops.filter(hoop => (set & only(hoop.id)) != 0)
 }
 
@@ -28,6 +30,8 @@ fn members(hoops: [Hoop], set: HoopSet) -> List<Hoop> {
 type Searched = Map<List<Limit>, Bool>
 
 fn can_all_stay_up(hoops: [Hoop], edit searched: Searched) -> Bool {
+  proved require are_distinct(hoops)
+
   limits = hoops.map(hoop => hoop.limit).sorted()
   searched.get_or_insert_by(limits, () => safe_routine(hoops) is not none)
 }

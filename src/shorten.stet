@@ -1,7 +1,7 @@
 // Finds the shortest safe routine, since a person has to read it or type it.
-import ./hoop { Hoop }
+import ./hoop { Hoop, are_distinct }
 import ./search { safe_routine }
-import ./spin { Routine, gaps_fit, stays_up }
+import ./spin { Routine, can_stay_up, keeps_up, stays_up }
 
 // A routine of a fixed length, filled in from its first beat. Its pushes are positions in `hoops`.
 type Sheet { hoops: [Hoop], length: Size, pushes: List<Size> = [] }
@@ -38,9 +38,12 @@ fn Sheet.fill(edit self) -> Bool {
 }
 
 pub fn shortest_routine(hoops: [Hoop]) -> Routine? {
+  proved require are_distinct(hoops)
   claim if result is some(routine) {
-    every hoop in hoops { gaps_fit(routine, hoop) }
+    keeps_up(routine, hoops) and every id in routine { hoops.any(hoop => hoop.id == id) }
   }
+
+  claim (result is none) == (hoops.is_empty() or not can_stay_up(hoops))
 
   // Trying each length would never end if there were no routine, so that's settled first.
   known = try safe_routine(hoops)

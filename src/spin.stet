@@ -17,6 +17,15 @@ pub spec fn gaps_fit(routine: Routine, hoop: Hoop) -> Bool {
   }
 }
 
+pub spec fn keeps_up(routine: Routine, hoops: [Hoop]) -> Bool {
+  every hoop in hoops { gaps_fit(routine, hoop) }
+}
+
+// Whether any routine at all, of any length, keeps every one of these hoops up.
+pub spec fn can_stay_up(hoops: [Hoop]) -> Bool {
+  any routine: Routine { keeps_up(routine, hoops) }
+}
+
 // Whether the hoop gets a push in the `limit` beats that begin at `start`, in an endless show.
 pub spec fn is_tended(routine: Routine, hoop: Hoop, start: Int) -> Bool {
   any beat in start..start + hoop.limit { routine[beat.floor_mod(routine.size)] == hoop.id }
@@ -102,7 +111,7 @@ proof fn tended_after_push(routine: Routine, hoop: Hoop, push: Int, start: Int) 
   }
 }
 
-proof fn if_gaps_fit(routine: Routine, hoop: Hoop, start: Int) {
+pub proof fn if_gaps_fit(routine: Routine, hoop: Hoop, start: Int) {
   require start >= 0
   claim if gaps_fit(routine, hoop) { is_tended(routine, hoop, start) }
 
