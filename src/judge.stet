@@ -6,8 +6,23 @@ import ./spin { Routine, gaps_fit, stays_up }
 pub data Verdict { your_score: Int, rival_score: Int, winner: Performer? }
 
 // The one count: a hoop earns its applause if its gaps fit, and otherwise costs as much.
-spec fn earned(hoop: Hoop, routine: Routine) -> Int {
+pub spec fn earned(hoop: Hoop, routine: Routine) -> Int {
   if gaps_fit(routine, hoop) { hoop.applause } else { -hoop.applause }
+}
+
+pub spec fn earnings(hand: [Hoop], routine: Routine) -> Int {
+  hand.sum(hoop => earned(hoop, routine))
+}
+
+// Whether no routine at all, of any length, earns more than this with the hand.
+pub spec fn is_unbeatable(hand: [Hoop], score: Int) -> Bool {
+  every routine: Routine { earnings(hand, routine) <= score }
+}
+
+// The routine pushes only the hand's own hoops, and no other earns more with them.
+pub spec fn is_best_act(hand: [Hoop], routine: Routine) -> Bool {
+  (every id in routine { hand.any(hoop => hoop.id == id) })
+    and is_unbeatable(hand, earnings(hand, routine))
 }
 
 // Goes over the whole deal, so that no hoop that a performer holds can be left out.
@@ -20,7 +35,7 @@ spec fn earned_by(draft: Draft, performer: Performer, routine: Routine) -> Int {
 }
 
 pub fn score(hand: [Hoop], routine: Routine) -> Int {
-  claim result == hand.sum(hoop => earned(hoop, routine))
+  claim result == earnings(hand, routine)
 
   // Nobody gets more than the applause of the hoops that stayed up.
   claim result <= hand.sum(hoop => if gaps_fit(routine, hoop) { hoop.applause } else { 0 })

@@ -1,6 +1,7 @@
 import ./fixtures { random_draft, sample_deal }
 import ./hoop { Applause }
 import ./judge { score }
+import ./model { highest_score }
 
 test "an overloaded hand gives up what costs least" {
   outlook = Outlook.new(sample_deal())
@@ -35,6 +36,7 @@ test "the best score is what the judge gives, and no choice of hoops beats it" {
         if safe_routine(chosen) is some(routine) { scores.push(score(hand, routine)) }
       }
 
+      expect highest_score(hand) == scores.max()
       expect outlook.best_score(set_of(hand)) == scores.max()
       expect score(hand, outlook.best_routine(set_of(hand))) == scores.max()
     }

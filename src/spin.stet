@@ -120,3 +120,19 @@ pub proof fn if_gaps_fit(routine: Routine, hoop: Hoop, start: Int) {
     tending_repeats(routine, hoop, start + routine.size, start)
   }
 }
+
+// A hoop stays up if it's pushed whenever one with the same limit was, and that one stayed up.
+pub proof fn more_pushes_do_no_harm(routine: Routine, hoop: Hoop, copied: Routine, twin: Hoop) {
+  require gaps_fit(routine, hoop), copied.size == routine.size, twin.limit == hoop.limit
+  require every beat in 0..routine.size {
+    if routine[beat] == hoop.id { copied[beat] == twin.id }
+  }
+
+  claim gaps_fit(copied, twin)
+
+  prove every start in 0..=routine.size { is_tended(copied, twin, start) } by {
+    if_gaps_fit(routine, hoop, start)
+  }
+
+  if_one_pass_is_tended(copied, twin)
+}
