@@ -5,12 +5,12 @@ import ./board { board, describe }
 import ./command { parse }
 import ./draft { Draft, Move, Refusal, turn_count }
 import ./hoop { HoopId, deal, letter }
-import ./judge { score }
-import ./outlook { HoopSet, Outlook, set_of }
+import ./judge { earnings, is_best_act, is_unbeatable, score }
+import ./outlook { HoopSet, Outlook, hand_of }
 import ./rehearsal { rehearse, spell }
 import ./rival { Skill, choose_move }
 import ./show { perform }
-import ./spin { Routine }
+import ./spin { Routine, can_stay_up }
 
 const rules: Str = """
   Each hoop has its applause, and a limit: the most beats from one push to the
@@ -34,9 +34,13 @@ const commands: Str = """
     quit       leave the ring
   """
 
+const clash_warning: Str = "That gift clashes! No routine can keep all of your hoops up now."
+const praise: Str = "No routine scores more with your hoops."
+
 type Stage = preparing | rehearsed(Routine) | over
 
 pub type Duel { seed: Int, skill: Skill, draft: Draft, outlook: Outlook, stage: Stage = :preparing }
+  claim @outlook.hoops == @draft.hoops
 
 pub fn Duel.new(seed: Int, skill: Skill) -> Duel {
   var rng = random.new(seed)
@@ -132,19 +136,26 @@ fn Duel.computer_move(self, skill: Skill) -> Move {
   choose_move(@draft, @outlook, skill, edit rng)
 }
 
-fn Duel.your_hand(self) -> HoopSet { set_of(@draft.hand(:you)) }
-fn Duel.your_hoops_fit(self) -> Bool { @outlook.sacrifices(@your_hand()).is_empty() }
+fn Duel.your_hand(self) -> HoopSet { hand_of(@draft, :you) }
+
+fn Duel.your_hoops_fit(self) -> Bool {
+  claim result == can_stay_up(@draft.hand(:you))
+
+  @outlook.sacrifices(@your_hand()).is_empty()
+}
 
 fn Duel.rival_turn(edit self) -> List<Text> {
+  // The warning comes exactly when this gift leaves you with no safe routine, and you had one.
+  claim result.has(clash_warning)
+    == (can_stay_up((old @draft).hand(:you)) and not can_stay_up(@draft.hand(:you)))
+
   fitted = @your_hoops_fit()
   move = @computer_move(@skill)
   @draft.play(move) catch _ { panic("the rival only makes legal moves") }
 
   kept = describe(@draft.hoops[move.keep])
   var lines: List<Text> = ["Rival keeps {kept} and tosses {describe(@draft.hoops[move.toss])}."]
-  if fitted and not @your_hoops_fit() {
-    lines.push("That gift clashes! No routine can keep all of your hoops up now.")
-  }
+  if fitted and not @your_hoops_fit() { lines.push(clash_warning) }
 
   lines
 }
@@ -159,18 +170,28 @@ fn Duel.try_routine(edit self, routine: Routine) -> List<Text> {
 }
 
 fn Duel.go(edit self) -> List<Text> {
+  // You perform what you rehearsed, and the rival gets the most that it can from its own hoops.
+  claim before perform(draft, yours, rivals) {
+    draft == old @draft
+      and old @stage == :rehearsed(yours)
+      and is_best_act(draft.hand(:rival), rivals)
+  }
+
+  claim (perform called) == (old @stage is :rehearsed(_))
+
   :rehearsed(routine) = @stage else return ["You haven't rehearsed a routine yet.", @prompt()]
-  rival_routine = @outlook.best_routine(set_of(@draft.hand(:rival)))
+  rival_routine = @outlook.best_routine(hand_of(@draft, :rival))
   lines = perform(@draft, routine, rival_routine) + [@review(routine)]
   @stage = :over
   lines + ["To play this deal again: --seed {@seed} --rival {@skill.name}"]
 }
 
 fn Duel.review(self, performed: Routine) -> Text {
+  claim (result == praise)
+    == is_unbeatable(@draft.hand(:you), earnings(@draft.hand(:you), performed))
+
   best = @outlook.best_score(@your_hand())
-  if score(@draft.hand(:you), performed) == best {
-    return "No routine scores more with your hoops."
-  }
+  if score(@draft.hand(:you), performed) == best { return praise }
 
   "Your hoops could have scored {best}, with {spell(@outlook.best_routine(@your_hand()))}."
 }
@@ -190,6 +211,10 @@ fn Duel.routine_hint(self) -> Text {
 }
 
 fn Duel.solve(edit self) -> List<Text> {
+  claim if @draft.is_over() {
+    @stage is :rehearsed(routine) and is_best_act(@draft.hand(:you), routine)
+  }
+
   if not @draft.is_over() { return ["Finish the draft first, or type hint."] }
 
   @try_routine(@outlook.best_routine(@your_hand()))

@@ -166,9 +166,13 @@ test "whatever is typed gets an answer, and the duel can still be finished" (
 }
 
 test "after a pass you have the last turn, and a loose hand can all stay up" {
-  var duel = Duel.new(7, :pro)
-  duel.draft = Draft.new(hoops_with([9; 14]), :you)
-  duel.outlook = Outlook.new(duel.draft.hoops)
+  hoops = hoops_with([9; 14])
+  var duel = Duel {
+    seed: 7,
+    skill: :pro,
+    draft: Draft.new(hoops, :you),
+    outlook: Outlook.new(hoops),
+  }
 
   var reply = duel.say("pass")
   for turn in 1..=3 {

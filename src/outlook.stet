@@ -1,7 +1,7 @@
 // Works out the best act for every hand that a deal could give.
 part proofs/outlook
 
-import ./draft { turn_count }
+import ./draft { Draft, Performer, turn_count }
 import ./hoop { Deal, Hoop, HoopId, Limit, are_distinct, hoop_count }
 import ./judge { earned, earnings, is_best_act, is_unbeatable }
 import ./search { safe_routine }
@@ -18,6 +18,14 @@ pub fn only(id: HoopId) -> HoopSet { 1 << id }
 pub fn is_in(set: HoopSet, id: HoopId) -> Bool { (set & only(id)) != 0 }
 
 pub fn set_of(hoops: [Hoop]) -> HoopSet { hoops.sum(hoop => only(hoop.id)) }
+
+pub fn hand_of(draft: Draft, performer: Performer) -> HoopSet {
+  claim every id in 0..hoop_count { is_in(result, id) == (draft.places[id] == :held(performer)) }
+  claim members(draft.hoops, result) == draft.hand(performer)
+
+  proof sum_sets_bits(draft, performer, hoop_count)
+  set_of(draft.hand(performer))
+}
 
 // The best that a hand can do: the hoops to keep up, and the score with the rest on the floor.
 data Prospect { kept: HoopSet, score: Int }

@@ -211,3 +211,41 @@ proof fn score_is_reached(hoops: Deal, hand: HoopSet, prospect: Prospect) {
     keeping_earns_the_score(hoops, hand, prospect, routine)
   }
 }
+
+spec fn bits_of_first(draft: Draft, performer: Performer, count: Int) -> Int {
+  require 0 <= count <= hoop_count
+
+  draft.hoops[..count].sum(hoop => if draft.places[hoop.id] == :held(performer) {
+    only(hoop.id)
+  } else {
+    0
+  })
+}
+
+// Adding up the bits of a deal's hoops never carries.
+proof fn sum_sets_bits(draft: Draft, performer: Performer, count: Int) {
+  require 0 <= count <= hoop_count
+  decreases count
+
+  spec set = bits_of_first(draft, performer, count)
+  claim 0 <= set < 1 << count
+  claim every id in 0..hoop_count {
+    is_in(set, id) == (id < count and draft.places[id] == :held(performer))
+  }
+
+  if count > 0 {
+    sum_sets_bits(draft, performer, count - 1)
+    before = bits_of_first(draft, performer, count - 1)
+    prove set
+      == before + if draft.places[count - 1] == :held(performer) { only(count - 1) } else { 0 }
+    adding_a_bit(before, count - 1)
+  }
+}
+
+proof fn adding_a_bit(set: HoopSet, id: HoopId) {
+  require set < only(id)
+  claim set + only(id) < 1 << (id + 1) <= set_count
+  claim every other: HoopId {
+    is_in(set + only(id), other) == (other == id or is_in(set, other))
+  }
+}
