@@ -7,6 +7,7 @@ import ./draft { Draft, Move, Refusal, turn_count }
 import ./hoop { HoopId, deal, letter }
 import ./judge { earnings, is_best_act, is_unbeatable, score }
 import ./outlook { HoopSet, Outlook, hand_of }
+import ./perfect { gives_nothing_away, played }
 import ./rehearsal { rehearse, spell }
 import ./rival { Skill, choose_move }
 import ./show { perform }
@@ -145,13 +146,18 @@ fn Duel.your_hoops_fit(self) -> Bool {
 }
 
 fn Duel.rival_turn(edit self) -> List<Text> {
+  proved require @draft.mover() == :rival
+
   // The warning comes exactly when this gift leaves you with no safe routine, and you had one.
   claim result.has(clash_warning)
     == (can_stay_up((old @draft).hand(:you)) and not can_stay_up(@draft.hand(:you)))
 
+  claim if @skill == :star { gives_nothing_away(old @draft, @draft.places) }
+
   fitted = @your_hoops_fit()
   move = @computer_move(@skill)
   @draft.play(move) catch _ { panic("the rival only makes legal moves") }
+  prove @draft.places == played(old @draft.places, :rival, move)
 
   kept = describe(@draft.hoops[move.keep])
   var lines: List<Text> = ["Rival keeps {kept} and tosses {describe(@draft.hoops[move.toss])}."]

@@ -1,10 +1,13 @@
 // Chooses a move in the draft. A move is worth the lead that it leaves once both performers have
 // written their best routines, so a gift is chosen for the harm that its limit does to the other
 // hand.
+part proofs/rival
+
 import random
-import ./draft { Draft, Move, Performer, turn_count }
+import ./draft { Draft, Move, Performer, Place, turn_count }
 import ./hoop { HoopId, hoop_count }
-import ./outlook { HoopSet, Outlook, only, set_of }
+import ./outlook { HoopSet, Outlook, hand_of, is_in, members, only }
+import ./perfect { can_force, gives_nothing_away, held_by, is_legal, played, smaller_leads_follow }
 
 // A rival plays the draft's last `exact_turns` perfectly. Before that, it tries each move in a
 // number of drafts that are finished at random.
@@ -21,8 +24,19 @@ type Lookahead { draft: read Draft, outlook: read Outlook, chooser: Performer }
 
 // The ids on the rack, and so the dearest hoop first.
 fn Position.rack(self) -> List<HoopId> {
+  claim every id: HoopId { result.has(id) == @is_free(id) }
+  claim every at in 0..result.size {
+    every later in at + 1..result.size { result[at] < result[later] }
+  }
+
   var ids = List<HoopId>()
   for id in 0..hoop_count {
+    invariant every each: HoopId { ids.has(each) == (each < id and @is_free(each)) }
+    invariant every at in 0..ids.size {
+      every later in at + 1..ids.size { ids[at] < ids[later] }
+    }
+
+    prove (((@own | @other) & only(id)) == 0) == @is_free(id)
     if ((@own | @other) & only(id)) == 0 { ids.push(id) }
   }
 
@@ -30,10 +44,25 @@ fn Position.rack(self) -> List<HoopId> {
 }
 
 fn Position.moves(self) -> List<Move> {
+  claim every move: Move { result.has(move) == @allows(move) }
+
   rack = @rack()
   var moves = List<Move>()
   for at, keep in rack {
-    for toss in rack[at + 1..] { moves.push(Move { keep, toss }) }
+    invariant every move: Move {
+      moves.has(move) == (@allows(move) and rack[..at].has(move.keep))
+    }
+
+    for done, toss in rack[at + 1..] {
+      invariant every move: Move {
+        moves.has(move)
+          == (@allows(move)
+            and (rack[..at].has(move.keep)
+              or (move.keep == keep and rack[at + 1..][..done].has(move.toss))))
+      }
+
+      moves.push(Move { keep, toss })
+    }
   }
 
   moves
@@ -44,12 +73,20 @@ fn Lookahead.is_own_turn(self, position: Position) -> Bool {
 }
 
 fn Lookahead.after(self, position: Position, move: Move) -> Position {
+  claim result.turn == position.turn + 1
+  claim if @is_valid(position) and position.turn < turn_count and position.allows(move) {
+    @is_valid(result)
+      and @places(result) == played(@places(position), @draft.mover_on(position.turn), move)
+  }
+
   (gained, given) = if @is_own_turn(position) {
     (move.keep, move.toss)
   } else {
     (move.toss, move.keep)
   }
 
+  proof setting_a_bit(position.own, gained)
+  proof setting_a_bit(position.other, given)
   Position {
     own: position.own | only(gained),
     other: position.other | only(given),
@@ -58,16 +95,44 @@ fn Lookahead.after(self, position: Position, move: Move) -> Position {
 }
 
 fn Lookahead.lead(self, position: Position) -> Int {
+  claim if @is_valid(position) and position.turn == turn_count {
+    every lead: Int { @forces(position, lead) == (lead <= result) }
+  }
+
+  prove if @is_valid(position) {
+    held_by(@draft, @places(position), @chooser) == members(@draft.hoops, position.own)
+      and held_by(@draft, @places(position), @chooser.other())
+        == members(@draft.hoops, position.other)
+  } by {
+    @final_hands(position)
+  }
+
   @outlook.best_score(position.own) - @outlook.best_score(position.other)
 }
 
 // The final lead if both play perfectly, held to the range `low..=high`. This is alpha-beta search.
 fn Lookahead.exact_lead(self, position: Position, low: Int, high: Int) -> Int {
+  proved require @is_valid(position) and low <= high
+  claim low <= result <= high
+  claim every lead in low + 1..=high { @forces(position, lead) == (lead <= result) }
+
   if position.turn == turn_count { return @lead(position).clamp(low, high) }
 
   var floor = low, ceiling = high
   is_own_turn = @is_own_turn(position)
-  for move in position.moves() {
+  moves = position.moves()
+  proof @one_turn(position, moves)
+  for at, move in moves {
+    invariant low <= floor <= ceiling <= high
+      and if is_own_turn { ceiling == high } else { floor == low }
+    invariant every goal in low + 1..=high {
+      if is_own_turn {
+        (goal <= floor) == any tried in moves[..at] { @forces_after(position, tried, goal) }
+      } else {
+        (goal <= ceiling) == every tried in moves[..at] { @forces_after(position, tried, goal) }
+      }
+    }
+
     lead = @exact_lead(@after(position, move), floor, ceiling)
     if is_own_turn { floor = lead } else { ceiling = lead }
     if floor == ceiling { break }
@@ -90,21 +155,48 @@ fn Lookahead.random_lead(self, start: Position, edit rng: random.Rng) -> Int {
 // Chooses for whoever's turn it is.
 pub fn choose_move(draft: Draft, outlook: Outlook, skill: Skill, edit rng: random.Rng) -> Move {
   require not draft.is_over()
+  proved require outlook.hoops == draft.hoops
+  claim is_legal(draft, draft.places, result)
+  claim if skill == :star {
+    gives_nothing_away(draft, played(draft.places, draft.mover(), result))
+  }
 
   chooser = draft.mover()
   lookahead = Lookahead { draft, outlook, chooser }
   position = Position {
-    own: set_of(draft.hand(chooser)),
-    other: set_of(draft.hand(chooser.other())),
+    own: hand_of(draft, chooser),
+    other: hand_of(draft, chooser.other()),
     turn: draft.turns_taken,
   }
 
   var best: Move? = none, best_worth = Int.min_value()
-  for move in position.moves() {
+  moves = position.moves()
+  prove lookahead.places(position) == draft.places
+  proof no_shared_bits(position.own, position.other)
+  proof lookahead.legal_moves(position)
+  proof lookahead.one_turn(position, moves)
+  for at, move in moves {
+    invariant if best is some(chosen) {
+      position.allows(chosen)
+    } else {
+      best_worth == Int.min_value()
+    }
+
+    invariant if skill == :star {
+      every lead in Int.min_value() + 1..=Int.max_value() {
+        if lead <= best_worth {
+          best is some(chosen) and lookahead.forces_after(position, chosen, lead)
+        } else {
+          every tried in moves[..at] { not lookahead.forces_after(position, tried, lead) }
+        }
+      }
+    }
+
     next = lookahead.after(position, move)
     var worth = 0
     if turn_count - position.turn <= skill.exact_turns {
       worth = lookahead.exact_lead(next, best_worth, Int.max_value())
+      proof lookahead.forces_up_to(position, move, worth)
     } else {
       for _ in 0..skill.trials { worth += lookahead.random_lead(next, edit rng) }
     }

@@ -1,5 +1,6 @@
 import ./fixtures { hoops_with, random_draft }
 import ./model { DraftModel }
+import ./outlook { set_of }
 
 fn final_lead(draft: Draft, outlook: Outlook, performer: Performer) -> Int {
   outlook.best_score(set_of(draft.hand(performer)))
