@@ -4,10 +4,10 @@ import random
 import ./board { board, describe }
 import ./command { parse }
 import ./draft { Draft, Move, Refusal, turn_count }
-import ./hoop { HoopId, deal, letter }
+import ./hoop { HoopId, deal, hoop_count, letter }
 import ./judge { earnings, is_best_act, is_unbeatable, score }
 import ./outlook { HoopSet, Outlook, hand_of }
-import ./perfect { gives_nothing_away, played }
+import ./perfect { gives_nothing_away, is_legal, played }
 import ./rehearsal { rehearse, spell }
 import ./rival { Skill, choose_move }
 import ./show { perform }
@@ -43,7 +43,19 @@ type Stage = preparing | rehearsed(Routine) | over
 pub type Duel { seed: Int, skill: Skill, draft: Draft, outlook: Outlook, stage: Stage = :preparing }
   claim @outlook.hoops == @draft.hoops
 
+// Your lines are only read when it isn't the rival's turn.
+spec fn awaits_you(draft: Draft) -> Bool { draft.is_over() or draft.mover() == :you }
+
+// The deal is the same, and each hoop that had been taken or handed over is still in that hand.
+spec fn keeps_hands(earlier: Draft, later: Draft) -> Bool {
+  later.hoops == earlier.hoops and every id in 0..hoop_count {
+    if earlier.places[id] != :rack { later.places[id] == earlier.places[id] }
+  }
+}
+
 pub fn Duel.new(seed: Int, skill: Skill) -> Duel {
+  claim awaits_you(result.draft)
+
   var rng = random.new(seed)
   hoops = deal(edit rng)
   Duel { seed, skill, draft: Draft.new(hoops, :you), outlook: Outlook.new(hoops) }
@@ -58,6 +70,8 @@ pub fn Duel.opening(self) -> List<Text> {
 
 pub fn Duel.respond(edit self, line: [u8]) -> List<Text> {
   require not @is_over()
+  claim if awaits_you(old @draft) { awaits_you(@draft) }
+  claim keeps_hands(old @draft, @draft)
 
   match parse(line) {
     :blank => [@prompt()]
@@ -106,6 +120,16 @@ fn Duel.pass(edit self) -> List<Text> {
 }
 
 fn Duel.take_turn(edit self, ids: [HoopId]) -> List<Text> {
+  claim if ids is [keep, toss]
+      and not (old @draft).is_over()
+      and is_legal(old @draft, old @draft.places, Move { keep, toss }) {
+    if awaits_you(old @draft) {
+      @draft.places[keep] == :held(:you) and @draft.places[toss] == :held(:rival)
+    }
+  } else {
+    identical(self, old self)
+  }
+
   [keep, toss] = ids else return ["Name two hoops: one to keep, then a cheaper one to toss."]
   move = Move { keep, toss }
   @draft.play(move) catch refusal { return [explain(refusal, move)] }
@@ -125,6 +149,8 @@ fn explain(refusal: Refusal, move: Move) -> Text {
 
 // Lets the rival move until it's the player's turn, or the draft ends.
 fn Duel.hand_over(edit self) -> List<Text> {
+  claim awaits_you(@draft) and keeps_hands(old @draft, @draft)
+
   var lines = List<Text>()
   while not @draft.is_over() and @draft.mover() == :rival { lines += @rival_turn() }
 

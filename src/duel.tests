@@ -38,6 +38,18 @@ test "passing lets the rival open" {
   expect duel.draft.turns_taken == 1
 }
 
+test "a pass can't start the draft again, after the rival's opening or at the end" {
+  var duel = drafted_duel()
+  if each(false, true) {
+    duel = Duel.new(7, :pro)
+    _ = duel.say("pass")
+  }
+
+  before = duel.draft
+  expect duel.say("pass") == "You can only pass before the first turn."
+  expect duel.draft == before
+}
+
 test "in a duel, the star's replies give nothing away, whoever opens" {
   set_time_limit(120s)
   var duel = Duel.new(5, :star)
