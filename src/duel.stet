@@ -11,7 +11,7 @@ import ./perfect { gives_nothing_away, is_legal, played }
 import ./rehearsal { rehearse, spell }
 import ./rival { Skill, choose_move }
 import ./show { perform }
-import ./spin { Routine, can_stay_up }
+import ./spin { Routine, can_stay_up, keeps_up }
 
 const rules: Str = """
   Each hoop has its applause, and a limit: the most beats from one push to the
@@ -193,6 +193,15 @@ fn Duel.rival_turn(edit self) -> List<Text> {
 }
 
 fn Duel.try_routine(edit self, routine: Routine) -> List<Text> {
+  // A routine is taken exactly when it's all your own hoops, and it's tried on your whole hand.
+  claim if every id in routine { @draft.places[id] == :held(:you) } {
+    @stage == :rehearsed(routine)
+      and result.size >= 2
+      and result[1].starts_with("Safe") == keeps_up(routine, @draft.hand(:you))
+  } else {
+    identical(self, old self) and result.size == 1
+  }
+
   if routine.first_where(id => @draft.places[id] != :held(:you)) is some(stray) {
     return ["{letter(stray)} isn't one of your hoops."]
   }

@@ -1,7 +1,7 @@
 // Tells the player what a routine would do, before the show.
 import ./hoop { Hoop, letter }
 import ./judge { score }
-import ./spin { Routine, fall_beat, gaps_fit, stays_up }
+import ./spin { Routine, fall_beat, gaps_fit, keeps_up, stays_up }
 
 pub fn spell(routine: Routine) -> Text {
   letters = routine.map(id => "{letter(id)}").join(" ")
@@ -34,6 +34,11 @@ fn explain_fall(routine: Routine, hoop: Hoop, fell: Size) -> Text {
 }
 
 pub fn rehearse(hand: [Hoop], routine: Routine) -> List<Text> {
+  claim result.size >= 2 and result[1].starts_with("Safe") == keeps_up(routine, hand)
+
+  // After the headline, there's a line for each hoop that falls.
+  claim result.size == 2 + hand.count(hoop => not gaps_fit(routine, hoop))
+
   var lines: List<Text> = [
     "Rehearsing {spell(routine)}.",
     "{headline(hand, routine)} This would score {score(hand, routine)}.",

@@ -5,7 +5,7 @@ import ./hoop { Hoop, HoopId, deal, letter }
 import ./judge { score }
 import ./model { can_keep_up, highest_score }
 import ./rival { Skill }
-import ./spin { Routine }
+import ./spin { Routine, fall_beat }
 
 const clash_warning: Str = "That gift clashes! No routine can keep all of your hoops up now."
 
@@ -90,8 +90,23 @@ fn Spectator.check_help(self, edit duel: Duel) {
   expect letters_in(hint) == @yours.map(hoop => hoop.id).filter(id => not routine.has(id)).sorted()
 }
 
+fn Spectator.check_rehearsal(self, edit duel: Duel, routine: Routine) {
+  lines = duel.respond(routine.map(id => "{letter(id)}").join(" "))
+  var falls = 0
+  for hoop in @yours {
+    fell = fall_beat(routine, hoop) else continue
+    falls += 1
+    _ = line_after(lines, "  {letter(hoop.id)} (limit {hoop.limit}) falls on beat {fell + 1}: ")
+  }
+
+  headline = if falls == 0 { "Safe: every hoop stays up." } else { "Not every hoop stays up." }
+  expect lines[1] == "{headline} This would score {score(@yours, routine)}."
+  expect lines.size == falls + 3
+  expect letters_in(line_after(duel.respond(""), "Type go to perform ")) == routine
+}
+
 fn Spectator.watch_show(self, edit duel: Duel, yours: Routine) {
-  _ = duel.respond(yours.map(id => "{letter(id)}").join(" "))
+  @check_rehearsal(edit duel, yours)
   lines = duel.respond("go")
   expect letters_in(line_after(lines, "You perform ")) == yours
 
