@@ -83,7 +83,21 @@ fn announce(verdict: Verdict) -> Text {
   }
 }
 
+// The lines above the first beat and below the last, which the claims below leave out.
+const lines_around_the_beats = 14
+
 pub fn perform(draft: Draft, your_routine: Routine, rival_routine: Routine) -> List<Text> {
+  // The show has a line for every beat up to the last fall, so none is scored unseen.
+  claim every hoop in draft.hand(:you) {
+    if fall_beat(your_routine, hoop) is some(fell) { fell < result.size - lines_around_the_beats }
+  }
+
+  claim every hoop in draft.hand(:rival) {
+    if fall_beat(rival_routine, hoop) is some(fell) { fell < result.size - lines_around_the_beats }
+  }
+
+  claim result.last() == announce(judge(draft, your_routine, rival_routine))
+
   yours = Act.new(draft.hand(:you), your_routine)
   rivals = Act.new(draft.hand(:rival), rival_routine)
   var lines: List<Text> = [

@@ -1,5 +1,5 @@
 import random
-import ./draft { Move }
+import ./draft { Move, Performer }
 import ./fixtures { random_draft, sample_deal }
 
 test "a short show, in full" {
@@ -74,4 +74,43 @@ test "what the audience sees is what's scored" (seed: u32) {
 
   expect lines[lines.size - 4].ends_with("= {watch(rows, 9, draft.hand(:you), yours)}")
   expect lines[lines.size - 3].ends_with("= {watch(rows, 31, draft.hand(:rival), rivals)}")
+}
+
+// The hoops that one side of a row marks as falling, in the words that call them out.
+fn cry(subject: Str, row: Str, column: Int, hand: [Hoop]) -> List<Text> {
+  var fallen = List<Text>()
+  for at, hoop in hand {
+    if row[column + 3 * at] == 'X' { fallen.push("{letter(hoop.id)}") }
+  }
+
+  if fallen.is_empty() { [] } else { ["{subject} {fallen.join(", ")}!"] }
+}
+
+fn expect_tally(tally: Str, rows: [Text], column: Int, hand: [Hoop]) {
+  for at, hoop in hand {
+    sign = if rows.any(row => row[column + 3 * at] == 'X') { "-" } else { "+" }
+    expect tally.contains("{letter(hoop.id)} {sign}{hoop.applause} ")
+  }
+}
+
+test "each fall is called out on its beat, and taken off in the tally" (
+  seed: u32,
+  opener: Performer,
+) {
+  draft = random_draft(seed, opener)
+  (your_hand, rival_hand) = (draft.hand(:you), draft.hand(:rival))
+  var rng = random.new(seed)
+  yours = random_routine(your_hand, edit rng)
+  rivals = random_routine(rival_hand, edit rng)
+  lines = perform(draft, yours, rivals)
+  rows = lines[9..lines.size - 5]
+
+  for beat, row in rows {
+    cries = cry("You drop", row, 9, your_hand) + cry("Rival drops", row, 31, rival_hand)
+    expect row[..5].trim() == "{beat + 1}"
+    expect row[min(50, row.size)..] == cries.join(" ")
+  }
+
+  expect_tally(lines[lines.size - 4], rows, 9, your_hand)
+  expect_tally(lines[lines.size - 3], rows, 31, rival_hand)
 }

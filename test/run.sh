@@ -33,4 +33,5 @@ done
   echo go
 } | "$PROGRAM" --seed 7 > out
 expect_text 'A (limit 3) falls on beat 200003'
+grep -q '^200003 .* X .*You drop A!$' out || { echo "the show doesn't reach A's fall"; exit 1; }
 expect_text 'Your rival wins, 50 to -44.'
