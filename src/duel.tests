@@ -124,6 +124,22 @@ test "the draft's hint is a legal move, and doesn't change the rival's replies" 
   expect reply.starts_with("You keep") and reply == unaided.say(line)
 }
 
+test "the draft's hint is the pro's, whoever you face" {
+  var duel = Duel.new(7, each(:rookie, :star)), against_pro = Duel.new(7, :pro)
+  expect duel.say("hint") == against_pro.say("hint")
+}
+
+test "the last line says how to play the same duel again" {
+  var duel = Duel.new(-12, :rookie)
+  while not duel.draft.is_over() {
+    rack = duel.draft.hoops_in(:rack)
+    _ = duel.say("{letter(rack[0].id)} {letter(rack[1].id)}")
+  }
+
+  _ = duel.say("solve")
+  expect duel.respond("go").last() == "To play this deal again: --seed -12 --rival rookie"
+}
+
 test "the routine's hint gives the target, and solve reaches it" {
   var duel = drafted_duel()
   expect duel.say("hint")

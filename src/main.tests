@@ -10,6 +10,16 @@ test "the duel ends at quit, or at the end of the input" with scenarios {
   })
 }
 
+test "with no seed, deals differ, and each can be played again" with scenarios {
+  scenarios.run(main, autostart: false, () => {
+    first = run_command("", input: "").stdout
+    expect run_command("", input: "").stdout != first
+
+    seed = first.trim_prefix("KEEP EVERY HOOP UP: deal ").cut(',').0
+    expect run_command("--seed {seed}", input: "").stdout == first
+  })
+}
+
 test "a wrong option is refused" with scenarios {
   scenarios.run(main, autostart: false, () => {
     expect run_command(each("--rival clown", "--seed x")).exit_code == 2
@@ -23,6 +33,15 @@ test "on a terminal, the show unfolds over time" with scenarios {
     expect becomes_true(1s, () => game.terminal_output().contains("You perform A B D"))
     expect not game.terminal_output().contains("wins")
     expect game.wait_for_exit(20s) == 0
+    expect game.terminal_output().contains("Your rival wins, 50 to 30.")
+  })
+}
+
+test "on a terminal, a long show is over in about 15 seconds" with scenarios {
+  scenarios.run(main, autostart: false, () => {
+    game = start_command("--seed 7", has_terminal: true)
+    game.type_text("a n\nb m\ne k\n{"abd".repeat(100)}\ngo\n")
+    expect game.wait_for_exit(16s) == 0
     expect game.terminal_output().contains("Your rival wins, 50 to 30.")
   })
 }

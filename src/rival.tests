@@ -49,6 +49,16 @@ test "the star gives nothing away on any of the six turns" {
   }
 }
 
+test "the pro gives nothing away on the last two turns" (seed: u32, opener: Performer) {
+  var draft = random_draft(seed, opener, turns: 4), rng = random.new(seed)
+  outlook = Outlook.new(draft.hoops)
+  best = plain_lead(draft, outlook, :you)
+  while not draft.is_over() {
+    draft.play(choose_move(draft, outlook, :pro, edit rng))
+    expect plain_lead(draft, outlook, :you) == best
+  }
+}
+
 test "every rival tosses the hoop that clashes, and not the cheapest" {
   // You hold five hoops of limit 6. Of K, L, M and N, only L won't fit beside them.
   var draft = Draft.new(hoops_with([6, 6, 9, 9, 6, 9, 6, 9, 6, 9, 9, 3, 9, 9]), :you)

@@ -66,6 +66,23 @@ fn Spectator.watch_turns(edit self, lines: [Text]) {
   }
 
   expect lines.count(line => line == clash_warning) == clashes
+  expect_table(lines, "The rack", if @yours.size < 6 { @rack() } else { [] })
+  expect_table(lines, "Your hoops", @yours)
+  expect_table(lines, "Rival's", @rivals)
+}
+
+// The board has no table for a place that's empty.
+fn expect_table(lines: [Text], title: Str, unsorted: [Hoop]) {
+  hoops = unsorted.sorted_by(hoop => hoop.id)
+  top = lines.find_where(line => line.starts_with(title))
+  expect (top is none) == hoops.is_empty()
+  at = top else return
+
+  expect letters_in(lines[at]) == hoops.map(hoop => hoop.id)
+  expect lines[at + 1].words().filter_map(word => word.to_int())
+    == hoops.map(hoop => Int(hoop.applause))
+  expect lines[at + 2].words().filter_map(word => word.to_int())
+    == hoops.map(hoop => Int(hoop.limit))
 }
 
 // Plays your turns at random.
