@@ -5,7 +5,7 @@ import ./draft { Draft, Performer, turn_count }
 import ./hoop { Deal, Hoop, HoopId, Limit, are_distinct, hoop_count }
 import ./judge { earned, earnings, is_best_act, is_unbeatable }
 import ./search { safe_routine }
-import ./shorten { shortest_routine }
+import ./shorten { is_shortest, shortest_routine }
 import ./spin { Routine, can_stay_up, gaps_fit, keeps_up, more_pushes_do_no_harm }
 
 const set_count = 1 << hoop_count
@@ -151,10 +151,17 @@ pub fn Outlook.sacrifices(self, hand: HoopSet) -> List<Hoop> {
 pub fn Outlook.best_routine(self, hand: HoopSet) -> Routine {
   require hand != 0
   claim is_best_act(members(@hoops, hand), result)
+  claim is_shortest(result.size, members(@hoops, hand).filter(hoop => gaps_fit(result, hoop)))
 
   prospect = @prospect(hand)
   routine =
     shortest_routine(members(@hoops, prospect.kept)) else panic("the kept hoops have a routine")
   proof keeping_earns_the_score(@hoops, hand, prospect, routine)
+  prove every other: Routine {
+    if keeps_up(other, members(@hoops, hand).filter(hoop => gaps_fit(routine, hoop))) {
+      keeps_up(other, members(@hoops, prospect.kept))
+    }
+  }
+
   routine
 }

@@ -136,3 +136,22 @@ pub proof fn more_pushes_do_no_harm(routine: Routine, hoop: Hoop, copied: Routin
 
   if_one_pass_is_tended(copied, twin)
 }
+
+// A routine can start on any of its beats.
+pub proof fn starting_later(routine: Routine, hoop: Hoop, offset: Int, turned: Routine) {
+  require gaps_fit(routine, hoop), 0 <= offset, turned.size == routine.size
+  require every beat in 0..routine.size {
+    turned[beat] == routine[(offset + beat).floor_mod(routine.size)]
+  }
+
+  claim gaps_fit(turned, hoop)
+
+  prove every start in 0..=routine.size { is_tended(turned, hoop, start) } by {
+    if_gaps_fit(routine, hoop, offset + start)
+    prove every beat in offset + start..offset + start + hoop.limit {
+      turned[(beat - offset).floor_mod(routine.size)] == routine[beat.floor_mod(routine.size)]
+    }
+  }
+
+  if_one_pass_is_tended(turned, hoop)
+}
