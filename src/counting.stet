@@ -53,8 +53,5 @@ pub proof fn one_push_a_beat(routine: Routine, hoops: [Hoop], from: Int, to: Int
     one_push_a_beat(routine, hoops, from, to - 1)
     id = routine[(to - 1).floor_mod(routine.size)]
     one_hoop_has_the_id(hoops, id)
-    prove hoops.sum(hoop => push_count(routine, hoop, from, to))
-      == hoops.sum(hoop => push_count(routine, hoop, from, to - 1))
-        + hoops.sum(hoop => if id == hoop.id { 1 } else { 0 })
   }
 }

@@ -82,8 +82,6 @@ pub fn Outlook.new(take hoops: Deal) -> Outlook {
   var outlook = Outlook { hoops, prospects: [Prospect { kept: 0, score: 0 }] }
   var searched = Searched()
   for hand in 1..set_count {
-    invariant outlook.hoops == old hoops and outlook.prospects.size == hand and is_sound(searched)
-
     prospect = outlook.appraise(hand, edit searched)
     outlook.prospects.push(prospect)
   }
@@ -121,7 +119,6 @@ fn Outlook.appraise(self, hand: HoopSet, edit searched: Searched) -> Prospect? {
   }
 
   if parts_fit and can_all_stay_up(hoops, edit searched) {
-    proof keeping_all(@hoops, hand)
     return Prospect { kept: hand, score: hoops.sum(hoop => hoop.applause) }
   }
 
@@ -157,11 +154,6 @@ pub fn Outlook.best_routine(self, hand: HoopSet) -> Routine {
   routine =
     shortest_routine(members(@hoops, prospect.kept)) else panic("the kept hoops have a routine")
   proof keeping_earns_the_score(@hoops, hand, prospect, routine)
-  prove every other: Routine {
-    if keeps_up(other, members(@hoops, hand).filter(hoop => gaps_fit(routine, hoop))) {
-      keeps_up(other, members(@hoops, prospect.kept))
-    }
-  }
 
   routine
 }

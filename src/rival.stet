@@ -32,11 +32,7 @@ fn Position.rack(self) -> List<HoopId> {
   var ids = List<HoopId>()
   for id in 0..hoop_count {
     invariant every each: HoopId { ids.has(each) == (each < id and @is_free(each)) }
-    invariant every at in 0..ids.size {
-      every later in at + 1..ids.size { ids[at] < ids[later] }
-    }
 
-    prove (((@own | @other) & only(id)) == 0) == @is_free(id)
     if ((@own | @other) & only(id)) == 0 { ids.push(id) }
   }
 
@@ -99,14 +95,7 @@ fn Lookahead.lead(self, position: Position) -> Int {
     every lead: Int { @forces(position, lead) == (lead <= result) }
   }
 
-  prove if @is_valid(position) {
-    held_by(@draft, @places(position), @chooser) == members(@draft.hoops, position.own)
-      and held_by(@draft, @places(position), @chooser.other())
-        == members(@draft.hoops, position.other)
-  } by {
-    @final_hands(position)
-  }
-
+  proof @final_hands(position)
   @outlook.best_score(position.own) - @outlook.best_score(position.other)
 }
 

@@ -60,8 +60,7 @@ fn Walk.continue_from(edit self, waits: Waits) -> Routine? {
   // Trying the longest wait first tends to give short, regular routines.
   pushes = List.filled_by(waits.size, at => at).sorted_by(at => (-waits[at], @hoops[at].limit))
   for tried, push in pushes {
-    invariant @hoops == old @hoops
-    invariant every dead_end in @dead_ends { is_doomed(@hoops, dead_end) }
+    // Each push so far drops a hoop, or leads to a dead end.
     invariant every earlier in pushes[..tried] { leads_nowhere(@hoops, waits, earlier) }
 
     next = @after_push(waits, push) else continue
@@ -71,7 +70,6 @@ fn Walk.continue_from(edit self, waits: Waits) -> Routine? {
     _ = @trail.pop()
   }
 
-  prove every push in 0..waits.size { pushes.has(push) }
   proof if_no_push_helps(@hoops, waits)
   @dead_ends.add(waits)
   none

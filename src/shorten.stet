@@ -51,7 +51,7 @@ fn Sheet.fill(edit self) -> Bool {
   if @pushes.size == @length { return true }
 
   for push in 0..@hoops.size {
-    invariant @hoops == old @hoops and @length == old @length and @pushes == old @pushes
+    // No safe routine goes on with any push that was tried here.
     invariant every tried in 0..push { is_hopeless(@hoops, @length, @pushes + [tried]) }
 
     @pushes.push(push)
@@ -88,6 +88,7 @@ pub fn shortest_routine(hoops: [Hoop]) -> Routine? {
   }
 
   for length in hoops.size..=known.size {
+    // Every shorter length has been ruled out.
     invariant is_shortest(length, hoops)
 
     // A routine can start anywhere, so it may as well start with the first hoop.

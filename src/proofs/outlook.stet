@@ -19,8 +19,6 @@ proof fn order_is_ignored(hoops: [Hoop], reordered: [Hoop]) {
   require are_distinct(hoops), is_permutation(hoops, reordered)
   claim are_distinct(reordered)
   claim can_stay_up(hoops) == can_stay_up(reordered)
-
-  prove every routine: Routine { keeps_up(routine, hoops) == keeps_up(routine, reordered) }
 }
 
 // A routine for some hoops becomes one for others with the same limits, by renaming its pushes.
@@ -39,14 +37,8 @@ proof fn renaming(hoops: [Hoop], others: [Hoop]) {
     })
 
     prove every at in 0..hoops.size { gaps_fit(renamed, others[at]) } by {
-      prove every beat in 0..routine.size {
-        if routine[beat] == hoops[at].id { renamed[beat] == others[at].id }
-      }
-
       more_pushes_do_no_harm(routine, hoops[at], renamed, others[at])
     }
-
-    prove keeps_up(renamed, others)
   }
 }
 
@@ -67,30 +59,13 @@ proof fn only_limits_matter(hoops: [Hoop]) {
 proof fn some_bit_is_set(hoops: Deal, set: HoopSet) {
   claim members(hoops, set).is_empty() == (set == 0)
 
-  prove (set == 0) == every id in 0..14 { not is_in(set, id) } by bits
-  prove every id in 0..hoop_count {
-    if is_in(set, id) { members(hoops, set).has(hoops[id]) }
-  }
+  prove (set == 0) == every id in 0..hoop_count { not is_in(set, id) } by bits
 }
 
 proof fn empty_hand_is_right(hoops: Deal) {
   claim is_right(hoops, 0, Prospect { kept: 0, score: 0 })
 
-  some_bit_is_set(hoops, 0)
   prove keeps_up([0], members(hoops, 0))
-}
-
-proof fn keeping_all(hoops: Deal, hand: HoopSet) {
-  require can_stay_up(members(hoops, hand))
-  claim every prospect: Prospect {
-    if prospect.kept == hand and prospect.score == applause_in(hoops, hand) {
-      is_right(hoops, hand, prospect)
-    }
-  }
-
-  prove every routine: Routine {
-    earnings(members(hoops, hand), routine) <= applause_in(hoops, hand)
-  }
 }
 
 // The sacrifice can be performed, and no routine that drops the hoop earns more.
@@ -173,9 +148,7 @@ proof fn best_sacrifice_is_right(
   require sacrifices.has(best), every sacrifice in sacrifices { sacrifice.score <= best.score }
   claim is_right(hoops, hand, best)
 
-  prove every routine: Routine { earnings(members(hoops, hand), routine) <= best.score } by {
-    prove not keeps_up(routine, members(hoops, hand))
-  }
+  prove every routine: Routine { earnings(members(hoops, hand), routine) <= best.score }
 }
 
 proof fn keeping_earns_the_score(hoops: Deal, hand: HoopSet, prospect: Prospect, routine: Routine) {
@@ -238,14 +211,5 @@ proof fn sum_sets_bits(draft: Draft, performer: Performer, count: Int) {
     before = bits_of_first(draft, performer, count - 1)
     prove set
       == before + if draft.places[count - 1] == :held(performer) { only(count - 1) } else { 0 }
-    adding_a_bit(before, count - 1)
-  }
-}
-
-proof fn adding_a_bit(set: HoopSet, id: HoopId) {
-  require set < only(id)
-  claim set + only(id) < 1 << (id + 1) <= set_count
-  claim every other: HoopId {
-    is_in(set + only(id), other) == (other == id or is_in(set, other))
   }
 }

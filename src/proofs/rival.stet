@@ -59,12 +59,13 @@ proof fn Lookahead.one_turn(self, position: Position, moves: [Move]) {
 }
 
 proof fn Lookahead.final_hands(self, position: Position) {
-  require @is_valid(position)
-  claim held_by(@draft, @places(position), @chooser) == members(@draft.hoops, position.own)
-  claim held_by(@draft, @places(position), @chooser.other())
-    == members(@draft.hoops, position.other)
-
-  prove every id: HoopId { not (is_in(position.own, id) and is_in(position.other, id)) }
+  claim if @is_valid(position) {
+    held_by(@draft, @places(position), @chooser) == members(@draft.hoops, position.own)
+      and held_by(@draft, @places(position), @chooser.other())
+        == members(@draft.hoops, position.other)
+  } by {
+    prove every id: HoopId { not (is_in(position.own, id) and is_in(position.other, id)) }
+  }
 }
 
 proof fn setting_a_bit(set: HoopSet, id: HoopId) {
@@ -74,7 +75,7 @@ proof fn setting_a_bit(set: HoopSet, id: HoopId) {
 }
 
 proof fn no_shared_bits(a: HoopSet, b: HoopSet) {
-  require every id in 0..14 { not (is_in(a, id) and is_in(b, id)) }
+  require every id in 0..hoop_count { not (is_in(a, id) and is_in(b, id)) }
   claim (a & b) == 0 by bits
 }
 

@@ -105,7 +105,6 @@ proof fn if_overloaded(hoops: [Hoop]) {
       pushes_needed(routine, hoop, 0, full_load)
     }
 
-    sum_le(hoops, hoop => full_load / hoop.limit, hoop => push_count(routine, hoop, 0, full_load))
     one_push_a_beat(routine, hoops, 0, full_load)
   }
 }

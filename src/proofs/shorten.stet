@@ -14,6 +14,7 @@ spec fn leads_to(hoops: [Hoop], length: Int, pushes: [Size], routine: Routine) -
     }
 }
 
+// No safe routine of this length begins with these pushes.
 spec fn is_hopeless(hoops: [Hoop], length: Int, pushes: [Size]) -> Bool {
   every routine: Routine { not leads_to(hoops, length, pushes, routine) }
 }
@@ -22,13 +23,6 @@ proof fn idle_stretch(routine: Routine, hoop: Hoop, from: Int, to: Int) {
   require 0 <= from, to <= routine.size, every beat in from..to { routine[beat] != hoop.id }
   claim push_count(routine, hoop, from, to) == 0
   claim push_count(routine, hoop, routine.size + from, routine.size + to) == 0
-
-  count_is_zero(routine, hoop, from, to)
-  prove every beat in routine.size + from..routine.size + to {
-    beat.floor_mod(routine.size) == beat - routine.size
-  }
-
-  count_is_zero(routine, hoop, routine.size + from, routine.size + to)
 }
 
 // The hoop has no push before `first`, and none after `last` until `filled`.
@@ -41,9 +35,7 @@ proof fn pushes_owed(routine: Routine, hoop: Hoop, first: Int, last: Int, filled
 
   pushes_needed(routine, hoop, last + 1, routine.size + first)
   idle_stretch(routine, hoop, 0, first)
-  idle_stretch(routine, hoop, last + 1, filled)
   counts_join(routine, hoop, last + 1, filled, routine.size + first)
-  counts_join(routine, hoop, filled, routine.size, routine.size + first)
 }
 
 proof fn pushes_owed_if_unpushed(routine: Routine, hoop: Hoop, filled: Int) {
@@ -53,7 +45,6 @@ proof fn pushes_owed_if_unpushed(routine: Routine, hoop: Hoop, filled: Int) {
 
   if routine.find(hoop.id) is some(first) {
     pushes_owed(routine, hoop, first, first, first + 1)
-    prove push_count(routine, hoop, filled, first + 1) >= 1
     counts_join(routine, hoop, filled, first + 1, routine.size)
   }
 }
@@ -73,13 +64,6 @@ proof fn if_no_push_helps(hoops: [Hoop], length: Int, pushes: [Size]) {
   require are_distinct(hoops), hoops.size > 0, pushes.size < length
   require every push in 0..hoops.size { is_hopeless(hoops, length, pushes + [push]) }
   claim is_hopeless(hoops, length, pushes)
-
-  prove every routine: Routine { not leads_to(hoops, length, pushes, routine) } by {
-    if leads_to(hoops, length, pushes, routine) {
-      push = hoops.find_where(hoop => hoop.id == routine[pushes.size]) else 0
-      prove leads_to(hoops, length, pushes + [push], routine)
-    }
-  }
 }
 
 proof fn if_the_start_is_hopeless(hoops: [Hoop], length: Int) {
@@ -131,9 +115,6 @@ proof fn what_a_hoop_needs(hoops: [Hoop], length: Int, pushes: [Size], at: Size,
     }
   } by {
     if_gaps_fit(routine, hoop, last + 1)
-    prove every beat in last + 1..pushes.size { routine[beat.floor_mod(routine.size)] != hoop.id }
-    prove owed_by(routine, hoops[..at + 1], pushes.size)
-      == owed_by(routine, hoops[..at], pushes.size) + push_count(routine, hoop, pushes.size, length)
     if pushes.find(at) is some(first) {
       pushes_owed(routine, hoop, first, last, pushes.size)
     } else {
