@@ -10,6 +10,7 @@ import ./outlook { HoopSet, Outlook, hand_of }
 import ./perfect { gives_nothing_away, is_legal, played }
 import ./rehearsal { rehearse, spell }
 import ./rival { Skill, choose_move }
+import ./shorten { wastes_no_beats }
 import ./show { perform }
 import ./spin { Routine, can_stay_up, keeps_up }
 
@@ -216,6 +217,7 @@ fn Duel.go(edit self) -> List<Text> {
     draft == old @draft
       and old @stage == :rehearsed(yours)
       and is_best_act(draft.hand(:rival), rivals)
+      and wastes_no_beats(draft.hand(:rival), rivals)
   }
 
   claim (perform called) == (old @stage is :rehearsed(_))
@@ -253,7 +255,9 @@ fn Duel.routine_hint(self) -> Text {
 
 fn Duel.solve(edit self) -> List<Text> {
   claim if @draft.is_over() {
-    @stage is :rehearsed(routine) and is_best_act(@draft.hand(:you), routine)
+    @stage is :rehearsed(routine)
+      and is_best_act(@draft.hand(:you), routine)
+      and wastes_no_beats(@draft.hand(:you), routine)
   }
 
   if not @draft.is_over() { return ["Finish the draft first, or type hint."] }

@@ -5,7 +5,7 @@ import ./draft { Draft, Performer, turn_count }
 import ./hoop { Deal, Hoop, HoopId, Limit, are_distinct, hoop_count }
 import ./judge { earned, earnings, is_best_act, is_unbeatable }
 import ./search { safe_routine }
-import ./shorten { is_shortest, shortest_routine }
+import ./shorten { shortest_routine, wastes_no_beats }
 import ./spin { Routine, can_stay_up, gaps_fit, keeps_up, more_pushes_do_no_harm }
 
 const set_count = 1 << hoop_count
@@ -148,7 +148,7 @@ pub fn Outlook.sacrifices(self, hand: HoopSet) -> List<Hoop> {
 pub fn Outlook.best_routine(self, hand: HoopSet) -> Routine {
   require hand != 0
   claim is_best_act(members(@hoops, hand), result)
-  claim is_shortest(result.size, members(@hoops, hand).filter(hoop => gaps_fit(result, hoop)))
+  claim wastes_no_beats(members(@hoops, hand), result)
 
   prospect = @prospect(hand)
   routine =

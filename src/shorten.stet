@@ -64,10 +64,15 @@ fn Sheet.fill(edit self) -> Bool {
 }
 
 // No routine with fewer beats keeps these hoops up.
-pub spec fn is_shortest(length: Int, hoops: [Hoop]) -> Bool {
+spec fn is_shortest(length: Int, hoops: [Hoop]) -> Bool {
   every routine: Routine {
     if keeps_up(routine, hoops) { routine.size >= length }
   }
+}
+
+// No shorter routine keeps up the hoops that this one does.
+pub spec fn wastes_no_beats(hand: [Hoop], routine: Routine) -> Bool {
+  is_shortest(routine.size, hand.filter(hoop => gaps_fit(routine, hoop)))
 }
 
 pub fn shortest_routine(hoops: [Hoop]) -> Routine? {
