@@ -19,12 +19,6 @@ spec fn is_hopeless(hoops: [Hoop], length: Int, pushes: [Size]) -> Bool {
   every routine: Routine { not leads_to(hoops, length, pushes, routine) }
 }
 
-proof fn idle_stretch(routine: Routine, hoop: Hoop, from: Int, to: Int) {
-  require 0 <= from, to <= routine.size, every beat in from..to { routine[beat] != hoop.id }
-  claim push_count(routine, hoop, from, to) == 0
-  claim push_count(routine, hoop, routine.size + from, routine.size + to) == 0
-}
-
 // The hoop has no push before `first`, and none after `last` until `filled`.
 proof fn pushes_owed(routine: Routine, hoop: Hoop, first: Int, last: Int, filled: Int) {
   require gaps_fit(routine, hoop), 0 <= first <= last < filled <= routine.size
@@ -34,7 +28,6 @@ proof fn pushes_owed(routine: Routine, hoop: Hoop, first: Int, last: Int, filled
     >= (routine.size + first - last).ceil_div(hoop.limit) - 1
 
   pushes_needed(routine, hoop, last + 1, routine.size + first)
-  idle_stretch(routine, hoop, 0, first)
   counts_join(routine, hoop, last + 1, filled, routine.size + first)
 }
 
