@@ -45,3 +45,12 @@ test "on a terminal, a long show is over in about 15 seconds" with scenarios {
     expect game.terminal_output().contains("Your rival wins, 50 to 30.")
   })
 }
+
+test "a show of 14,000 beats is over in about 15 seconds too" with scenarios {
+  scenarios.run(main, autostart: false, () => {
+    moves = "a n\nb m\ne k\n{"abdb".repeat(3_500)}\ngo\n"
+    game = start_command("--seed 7", piped_input: moves, has_terminal: true)
+    expect game.wait_for_exit(16s) == 0
+    expect game.terminal_output().contains("Your rival wins")
+  })
+}
