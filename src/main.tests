@@ -1,4 +1,5 @@
 // These tests run the real main on a simulated machine.
+import unix { FakeTerminal }
 import server/scenarios { becomes_true, run_command, start_command }
 
 test "the duel ends at quit, or at the end of the input" with scenarios {
@@ -53,4 +54,28 @@ test "a show of 14,000 beats is over in about 15 seconds too" with scenarios {
     expect game.wait_for_exit(16s) == 0
     expect game.terminal_output().contains("Your rival wins")
   })
+}
+
+// Notes when each line appears.
+type Screen { shown: List<(Text, MonotonicTime)> = [] }
+
+Screen is Console {
+  fn print(edit self, line: Str) { @shown.push((line, Clock.monotonic())) }
+
+  forward line
+}
+
+type LineCount = Int where 1 <= it <= 20_000
+
+// As on a real machine, a simulated sleep can last up to a millisecond longer than was asked.
+test "a show of any length unfolds steadily, and delays don't add up" (count: LineCount) {
+  lines = List.filled_by(count, at => "line {at}")
+  var screen = Screen {}
+  start = Clock.monotonic()
+  with Terminal = FakeTerminal.new(), Console = edit screen { print_finale(lines) }
+
+  length = min(250ms * count, 15s)
+  expect screen.shown.map(((line, _)) => line) == lines
+  expect (Clock.monotonic() - start - length).abs() <= 20ms
+  for at, (_, time) in screen.shown { expect (time - start - length * at / count).abs() <= 20ms }
 }
