@@ -16,6 +16,9 @@ Options is cli.Cli { rival as "--rival" }
 // Keeps a random deal's number short enough to type again.
 const random_deals = 1_000_000
 
+const line_time = 250ms
+const longest_show = 15s
+
 fn print(lines: [Text]) {
   for line in lines { Console.print(line) }
 }
@@ -24,9 +27,13 @@ fn print(lines: [Text]) {
 fn print_finale(lines: [Text]) {
   if not Terminal.is_terminal(:output) { return print(lines) }
 
-  for line in lines {
+  // Each line is timed from the start, so that late wakeups and slow drawing don't add up.
+  start = Clock.monotonic()
+  length = min(line_time * lines.size, longest_show)
+  for at, line in lines {
     Console.print(line)
-    _ = tasks.sleep(min(250ms, 15s / lines.size))
+    wait = start + length * (at + 1) / lines.size - Clock.monotonic()
+    if wait > 0s { _ = tasks.sleep(wait) }
   }
 }
 
