@@ -74,6 +74,13 @@ pub fn Duel.respond(edit self, line: [u8]) -> List<Text> {
   claim if awaits_you(old @draft) { awaits_you(@draft) }
   claim keeps_hands(old @draft, @draft)
 
+  // Asking costs nothing, and only a routine or `solve` replaces the one that you rehearsed.
+  claim if parse(line) is :blank | :unknown | :word(:help | :hint | :look) {
+    identical(self, old self)
+  }
+
+  claim if parse(line) is not :hoops(_) | :word(:solve) { @is_over() or @stage == old @stage }
+
   match parse(line) {
     :blank => [@prompt()]
     :unknown => ["Type hoops by their letters, or type help for the commands."]

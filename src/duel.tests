@@ -112,6 +112,13 @@ test "go performs the last routine that was accepted, and ends the duel" {
   expect duel.is_over()
 }
 
+test "a line that isn't a routine leaves the rehearsed one in place" {
+  var duel = drafted_duel()
+  _ = duel.say("b a")
+  _ = duel.say(each("hint", "look", "help", "pass", "", "what?"))
+  expect duel.say("go").contains("You perform B A (2 beats).")
+}
+
 test "the draft's hint is a legal move, and doesn't change the rival's replies" {
   var hinted = Duel.new(7, :pro)
   var unaided = copy hinted
