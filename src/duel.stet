@@ -55,7 +55,7 @@ spec fn keeps_hands(earlier: Draft, later: Draft) -> Bool {
 }
 
 pub fn Duel.new(seed: Int, skill: Skill) -> Duel {
-  claim awaits_you(result.draft)
+  claim awaits_you(result.draft) and result.skill == skill
 
   var rng = random.new(seed)
   hoops = deal(edit rng)
@@ -72,7 +72,7 @@ pub fn Duel.opening(self) -> List<Text> {
 pub fn Duel.respond(edit self, line: [u8]) -> List<Text> {
   require not @is_over()
   claim if awaits_you(old @draft) { awaits_you(@draft) }
-  claim keeps_hands(old @draft, @draft)
+  claim keeps_hands(old @draft, @draft) and @skill == old @skill
 
   // Asking costs nothing, and only a routine or `solve` replaces the one that you rehearsed.
   claim if parse(line) is :blank | :unknown | :word(:help | :hint | :look) {
@@ -227,6 +227,7 @@ fn Duel.go(edit self) -> List<Text> {
       and wastes_no_beats(draft.hand(:rival), rivals)
   }
 
+  claim before Duel.review(_, performed) { old @stage == :rehearsed(performed) }
   claim (perform called) == (old @stage is :rehearsed(_))
 
   :rehearsed(routine) = @stage else return ["You haven't rehearsed a routine yet.", @prompt()]

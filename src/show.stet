@@ -76,6 +76,9 @@ fn beat_line(yours: Act, rivals: Act, beat: Size) -> Text {
 }
 
 fn announce(verdict: Verdict) -> Text {
+  claim result.starts_with("You win") == (verdict.winner == :you)
+  claim result.starts_with("Your rival wins") == (verdict.winner == :rival)
+
   match verdict.winner {
     some(:you) => "You win, {verdict.your_score} to {verdict.rival_score}. Take a bow!"
     some(:rival) => "Your rival wins, {verdict.rival_score} to {verdict.your_score}."
