@@ -122,7 +122,7 @@ fn Outlook.appraise(self, hand: HoopSet, edit searched: Searched) -> Prospect? {
     return Prospect { kept: hand, score: hoops.sum(hoop => hoop.applause) }
   }
 
-  best = try sacrifices.max_by(sacrifice => sacrifice.score)
+  best = sacrifices.max_by(sacrifice => sacrifice.score) else panic("the hand has a hoop")
   proof best_sacrifice_is_right(@hoops, hand, sacrifices, best)
   best
 }
