@@ -5,6 +5,13 @@
   with everything you hold. If a fall were free, you could ignore a gift, and no gift could hurt. So
   a fallen hoop's applause is taken off your score.
 - **What is "cheaper"?** It's read as strictly less applause.
+- **Should equal scores go to the shorter routine?** They don't. With `--seed 370`, after `a b`,
+  `c e` and `g h`, `hint` and `solve` aim for 20 in 14 beats, though `A C` scores 20 too. Preferring
+  the shorter would be easier to type, but here it drops four hoops instead of one.
+- **Should a move need a space between its letters?** It doesn't, so a stray `hm` keeps H and tosses
+  M, and there's no undo. Requiring a space or a comma would prevent that, and refuse `an` for `a n`.
+- **Should a refused routine cancel the one rehearsed before it?** It doesn't, so `go` after a typo
+  performs the earlier one. The other way, you'd have to rehearse again first.
 
 ## Rules that must always hold
 1. My hoop scores exactly when no gap between its pushes exceeds its limit, including the gap where

@@ -39,18 +39,18 @@ Here's a whole duel, lost by grabbing the dearest hoops:
 - A hoop stays up exactly when no gap between its pushes exceeds its limit, including the gap where
   the routine repeats. Such a hoop is never left too long, however often the routine repeats. Any
   other falls on the first beat that it has waited too long.
-- A routine is rehearsed exactly when it names only your hoops. Its headline says "Safe" exactly
-  when every hoop that you hold stays up.
-- The judge scores both performers by the same count, over every hoop that they hold, and names the
-  one with the higher score as the winner. The show is long enough to reach every fall.
+- After the draft, a routine is rehearsed exactly when it names only your hoops. Its headline says
+  "Safe" exactly when every hoop that you hold stays up.
+- The judge scores both performers by the same count, over every hoop that they hold, and the one with
+  the higher score is announced as the winner. The show is long enough to reach every fall.
 - A turn is accepted exactly when the draft is still on, both hoops are on the rack and the tossed
   one is cheaper. It gives one to each performer and moves no other. A refused turn changes nothing.
   No line that you type takes a hoop out of a hand, or plays the rival's turn.
 - "That gift clashes!" comes exactly when some routine could keep all of your hoops up before the
   gift, and none can after it. "No routine scores more" comes exactly when none does.
-- You perform the routine that you rehearsed. The rival's routine pushes only its own hoops, and no
-  routine scores more with them. The same goes for the one that `solve` writes for you. No shorter
-  routine keeps the same hoops up.
+- You perform the routine that you last rehearsed. `hint`, `look` and `help` change nothing.
+- The rival's routine pushes only its own hoops, and no routine scores more with them. The same goes
+  for the one that `solve` writes for you. No shorter routine keeps the same hoops up.
 - The star drafts perfectly: on each of its turns, any lead that it could force before its move,
   however you draft and perform, it can still force after it.
 
@@ -63,7 +63,8 @@ applause.
 - That the computer always answers. The proofs cover the answers that it gives, and don't rule out a
   crash or an endless search. The searches are run on every set of up to six limits.
 - Dealing, the order of the turns, and how well the rookie and the pro draft.
-- Reading your lines, and getting each message to the screen. The proofs stop where it's written.
+- Reading your options and lines, passing each move or routine on to its rule, and getting each
+  message to the screen. The proofs stop where it's written.
 - The rest of what's printed: the board, the hints, the reasons for a fall, the scores as they're
   shown, and the show's rows and pace. A spectator follows whole duels from the printed lines, and
   the printed show is compared with a separate countdown for each hoop.
