@@ -32,6 +32,42 @@ test "a refused line says why, and doesn't cost the turn" {
   expect duel.draft == before
 }
 
+const needs_a_space: Str = "Put a space between the hoop to keep and the hoop to toss."
+
+test "a stray word doesn't spend your turn" {
+  var duel = Duel.new(7, :pro)
+  for word in ["hi", "hm", "ah", "eh"] { expect duel.say(word) == needs_a_space }
+
+  expect duel.respond("h i")[..3] == [
+    "You keep H (applause 11, limit 9) and toss I (applause 8, limit 6).",
+    "Rival keeps F (applause 13, limit 7) and tosses M (applause 2, limit 9).",
+    "Rival keeps G (applause 12, limit 9) and tosses J (applause 6, limit 6).",
+  ]
+}
+
+test "a stray word doesn't cost you the chance to pass" {
+  var duel = Duel.new(5, :pro)
+  expect duel.say("hm") == needs_a_space
+  expect duel.respond("pass")[0]
+    == "Rival keeps A (applause 18, limit 4) and tosses B (applause 17, limit 3)."
+}
+
+test "a missing space is the first reason to refuse two hoops, and no reason for other counts" {
+  var duel = Duel.new(7, :pro)
+  for line in [" AN ", ",an,", "na", "aa"] { expect duel.say(line) == needs_a_space }
+  for line in ["a", "abc", "ab c"] {
+    expect duel.say(line) == "Name two hoops: one to keep, then a cheaper one to toss."
+  }
+
+  expect duel.say("n a") == "A isn't cheaper than N. Name the one to keep first."
+  expect duel.respond("a,n")[0]
+    == "You keep A (applause 20, limit 3) and toss N (applause 1, limit 8)."
+  expect duel.say("ab") == needs_a_space
+  expect duel.say("a b") == "A has already left the rack."
+  expect duel.respond("B\tM")[0]
+    == "You keep B (applause 19, limit 3) and toss M (applause 2, limit 9)."
+}
+
 test "passing lets the rival open" {
   var duel = Duel.new(7, :pro)
   expect duel.say("pass").contains("Your turn (then: you, rival, rival, you).")
