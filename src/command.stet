@@ -6,6 +6,15 @@ pub type Word = go | help | hint | look | pass | quit | solve
 
 pub type Command = blank | word(Word) | hoops(List<HoopId>) | unknown
 
+// Somewhere between two of the line's letters, there's a space, a tab or a comma.
+pub spec fn has_letters_apart(line: [u8]) -> Bool {
+  any at in 0..line.size {
+    line[at] is ' ' | '\t' | ','
+      and (any before in 0..at { line[before].is_letter() })
+      and (any after in at + 1..line.size { line[after].is_letter() })
+  }
+}
+
 pub fn parse(line: [u8]) -> Command {
   text = line.trim().lower_ascii()
   if text.is_empty() { return :blank }

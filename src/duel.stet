@@ -2,7 +2,7 @@
 // print.
 import random
 import ./board { board, describe }
-import ./command { parse }
+import ./command { has_letters_apart, parse }
 import ./draft { Draft, Move, Refusal, turn_count }
 import ./hoop { HoopId, deal, hoop_count, letter }
 import ./judge { earnings, is_best_act, is_unbeatable, score }
@@ -80,6 +80,9 @@ pub fn Duel.respond(edit self, line: [u8]) -> List<Text> {
   }
 
   claim if parse(line) is not :hoops(_) | :word(:solve) { @is_over() or @stage == old @stage }
+
+  // Unless you pass, no hoop moves until you type letters apart.
+  claim @draft == old @draft or parse(line) == :word(:pass) or has_letters_apart(line)
 
   match parse(line) {
     :blank => [@prompt()]

@@ -68,6 +68,37 @@ test "a missing space is the first reason to refuse two hoops, and no reason for
     == "You keep B (applause 19, limit 3) and toss M (applause 2, limit 9)."
 }
 
+// All that may stand around or between the hoops on a line.
+table Filler      | text: Str {
+  space           | " "
+  tab             | "\t"
+  comma           | ","
+  carriage_return | "\r"
+  form_feed       | "\u{c}"
+}
+
+fn filled(fillers: [Filler]) -> Text { fillers.map(filler => filler.text).join("") }
+
+test "two hoops are a move only with a space, a tab or a comma between them" (
+  keep: HoopId,
+  toss: HoopId,
+  before: List<Filler>,
+  between: List<Filler>,
+  after: List<Filler>,
+) {
+  var duel = Duel.new(7, :rookie)
+  fresh = duel.draft
+  reply = duel.say("{filled(before)}{letter(keep)}{filled(between)}{letter(toss)}{filled(after)}")
+
+  is_apart = between.any(filler => filler is :space | :tab | :comma)
+  expect (reply == needs_a_space) == not is_apart
+  if is_apart and keep < toss {
+    expect duel.draft.places[keep] == :held(:you) and duel.draft.places[toss] == :held(:rival)
+  } else {
+    expect duel.draft == fresh
+  }
+}
+
 test "passing lets the rival open" {
   var duel = Duel.new(7, :pro)
   expect duel.say("pass").contains("Your turn (then: you, rival, rival, you).")
