@@ -8,8 +8,6 @@
 - **Should equal scores go to the shorter routine?** They don't. With `--seed 370`, after `a b`,
   `c e` and `g h`, `hint` and `solve` aim for 20 in 14 beats, though `A C` scores 20 too. Preferring
   the shorter would be easier to type, but here it drops four hoops instead of one.
-- **Should a move need a space between its letters?** It doesn't, so a stray `hm` keeps H and tosses
-  M, and there's no undo. Requiring a space or a comma would prevent that, and refuse `an` for `a n`.
 - **Should a refused routine cancel the one rehearsed before it?** It doesn't, so `go` after a typo
   performs the earlier one. The other way, you'd have to rehearse again first.
 
@@ -23,9 +21,13 @@
 5. The show that I watch is the one that's scored: a hoop falls on the first beat that it has waited
    too long.
 6. When the computer says that no routine can do something, none can.
+7. I only ever keep and toss hoops by typing their two letters apart, with a space, a tab or a comma
+   between them.
 
 ## Other rules
 - The opener takes turns 1, 4 and 5, and the other performer takes 2, 3 and 6. Two hoops are left.
+- In the draft, two hoops that aren't apart are refused for that, ahead of any other reason. A
+  carriage return or a form feed doesn't set them apart. A routine's letters may run together.
 - Applause runs from 1 to 20, and no two hoops in a deal have the same. Limits run from 2 to 9.
 - Every hoop is set spinning just before beat 1. A push can't lift a hoop that has fallen.
 - A routine names only your own hoops, has no rests, and may be of any length. It may leave a hoop

@@ -23,6 +23,8 @@ you as much, so a gift with the wrong limit can wreck an act.
 | `solve` | have the computer write your best routine |
 | `look`, `help`, `quit` | see the hoops, see the rules, or leave |
 
+A move needs a space, a tab or a comma between its two letters, so a stray `hi` can't spend your turn.
+
 `--seed N` replays a deal. `--rival` chooses who drafts against you: the `rookie`, the `pro` (the
 default) or the `star`, who drafts perfectly. All three write a best-scoring routine for their hoops.
 

@@ -2,7 +2,7 @@
 // print.
 import random
 import ./board { board, describe }
-import ./command { has_letters_apart, parse }
+import ./command { Spacing, has_letters_apart, parse }
 import ./draft { Draft, Move, Refusal, turn_count }
 import ./hoop { HoopId, deal, hoop_count, letter }
 import ./judge { earnings, is_best_act, is_unbeatable, score }
@@ -79,7 +79,7 @@ pub fn Duel.respond(edit self, line: [u8]) -> List<Text> {
     identical(self, old self)
   }
 
-  claim if parse(line) is not :hoops(_) | :word(:solve) { @is_over() or @stage == old @stage }
+  claim if parse(line) is not :hoops(_, _) | :word(:solve) { @is_over() or @stage == old @stage }
 
   // Unless you pass, no hoop moves until you type letters apart.
   claim @draft == old @draft or parse(line) == :word(:pass) or has_letters_apart(line)
@@ -94,7 +94,11 @@ pub fn Duel.respond(edit self, line: [u8]) -> List<Text> {
     :word(:pass) => @pass()
     :word(:quit) => @quit()
     :word(:solve) => @solve()
-    :hoops(ids) => if @draft.is_over() { @try_routine(ids) } else { @take_turn(ids) }
+    :hoops(ids, spacing) => if @draft.is_over() {
+      @try_routine(ids)
+    } else {
+      @take_turn(ids, spacing)
+    }
   }
 }
 
@@ -130,8 +134,9 @@ fn Duel.pass(edit self) -> List<Text> {
   @hand_over()
 }
 
-fn Duel.take_turn(edit self, ids: [HoopId]) -> List<Text> {
+fn Duel.take_turn(edit self, ids: [HoopId], spacing: Spacing) -> List<Text> {
   claim if ids is [keep, toss]
+      and spacing == :apart
       and not (old @draft).is_over()
       and is_legal(old @draft, old @draft.places, Move { keep, toss }) {
     if awaits_you(old @draft) {
@@ -142,6 +147,10 @@ fn Duel.take_turn(edit self, ids: [HoopId]) -> List<Text> {
   }
 
   [keep, toss] = ids else return ["Name two hoops: one to keep, then a cheaper one to toss."]
+  if spacing == :together {
+    return ["Put a space between the hoop to keep and the hoop to toss."]
+  }
+
   move = Move { keep, toss }
   @draft.play(move) catch refusal { return [explain(refusal, move)] }
 

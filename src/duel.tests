@@ -229,13 +229,13 @@ test "after a weak act, the best one is shown" {
 }
 
 // Something that a player might type.
-type Input = word(Word) | pair(HoopId, HoopId) | own_hoops(List<u8>) | noise(List<u8>)
+type Input = word(Word) | pair(HoopId, Filler?, HoopId) | own_hoops(List<u8>) | noise(List<u8>)
 
 fn Duel.line_for(self, input: Input) -> List<u8> {
   hand = @draft.hand(:you)
   match input {
     :word(word) => word.name.bytes
-    :pair(keep, toss) => "{letter(keep)}{letter(toss)}".bytes
+    :pair(keep, between, toss) => "{letter(keep)}{between?.text else ""}{letter(toss)}".bytes
     :own_hoops(_) if hand.is_empty() => []
     :own_hoops(picks) => picks.map(pick => u8('a' + hand[pick % hand.size].id))
     :noise(bytes) => bytes
