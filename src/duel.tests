@@ -179,6 +179,33 @@ test "go performs the last routine that was accepted, and ends the duel" {
   expect duel.is_over()
 }
 
+const not_understood: Str = "Type hoops by their letters, or type help for the commands."
+
+test "after a typo, you're told which routine go would still perform" {
+  var duel = Duel.new(370, :pro)
+  for line in ["a b", "c e", "g h"] { _ = duel.say(line) }
+  expect duel.respond("acb") == ["B isn't one of your hoops."]
+  expect duel.respond("acx") == [not_understood]
+
+  _ = duel.say("ac")
+  reminder = "Type go to perform A C (2 beats), or rehearse another."
+  expect duel.respond("acb") == ["B isn't one of your hoops.", reminder]
+  expect duel.respond("acx") == [not_understood, reminder]
+  expect duel.respond("go").has("You perform A C (2 beats).")
+}
+
+test "the routine that's named after a typo is the latest, whether it's yours or solve's" {
+  var duel = Duel.new(370, :pro)
+  for line in ["a b", "c e", "g h", "ac", "hint", "solve"] { _ = duel.say(line) }
+  reminder = "Type go to perform A G K A M G A N K A G M A N (14 beats), or rehearse another."
+  expect duel.respond("b") == ["B isn't one of your hoops.", reminder]
+  expect duel.respond("go on") == [not_understood, reminder]
+
+  _ = duel.say("ac")
+  expect duel.respond("?")
+    == [not_understood, "Type go to perform A C (2 beats), or rehearse another."]
+}
+
 test "a line that isn't a routine leaves the rehearsed one in place" {
   var duel = drafted_duel()
   _ = duel.say("b a")
