@@ -43,6 +43,7 @@ type Stage = preparing | rehearsed(Routine) | over
 
 pub type Duel { seed: Int, skill: Skill, draft: Draft, outlook: Outlook, stage: Stage = :preparing }
   claim @outlook.hoops == @draft.hoops
+  claim if @stage is :rehearsed(_) { @draft.is_over() }
 
 // Your lines are only read when it isn't the rival's turn.
 spec fn awaits_you(draft: Draft) -> Bool { draft.is_over() or draft.mover() == :you }
@@ -83,6 +84,12 @@ pub fn Duel.respond(edit self, line: [u8]) -> List<Text> {
 
   // Unless you pass, no hoop moves until you type letters apart.
   claim @draft == old @draft or parse(line) == :word(:pass) or has_letters_apart(line)
+
+  // Unless you gave a command, `go` would now perform what you just typed, or you're told what.
+  claim if parse(line) is not :word(_) and @stage is :rehearsed(routine) {
+    (parse(line) is :hoops(ids, _) and ids == routine)
+      or result.last() == "Type go to perform {spell(routine)}, or rehearse another."
+  }
 
   match parse(line) {
     :blank => [@prompt()]
@@ -213,6 +220,8 @@ fn Duel.rival_turn(edit self) -> List<Text> {
 }
 
 fn Duel.try_routine(edit self, routine: Routine) -> List<Text> {
+  proved require @draft.is_over()
+
   // A routine is taken exactly when it's all your own hoops, and it's tried on your whole hand.
   claim if every id in routine { @draft.places[id] == :held(:you) } {
     @stage == :rehearsed(routine)

@@ -294,6 +294,28 @@ test "whatever is typed gets an answer, and the duel can still be finished" (
   expect duel.say("go").contains("No routine scores more with your hoops.")
 }
 
+test "whatever came before it, a typo names the routine that go performs, if there is one" (
+  inputs: List<Input>,
+  has_stray_hoop: Bool,
+) {
+  var duel = drafted_duel(), standing: Text? = none
+  for input in inputs {
+    if input is :word(:go | :quit) { continue }
+    reply = duel.respond(duel.line_for(input))
+    if duel.is_over() { return }
+    if reply[0].strip_prefix("Rehearsing ") is some(rest) { standing = rest.trim_suffix(".") }
+  }
+
+  refusal = if has_stray_hoop { "C isn't one of your hoops." } else { not_understood }
+  reply = duel.respond(if has_stray_hoop { "abc" } else { "abz" })
+  if standing is some(routine) {
+    expect reply == [refusal, "Type go to perform {routine}, or rehearse another."]
+    expect duel.respond("go").has("You perform {routine}.")
+  } else {
+    expect reply == [refusal]
+  }
+}
+
 test "after a pass you have the last turn, and a loose hand can all stay up" {
   hoops = hoops_with([9; 14])
   var duel = Duel {
