@@ -8,8 +8,6 @@
 - **Should equal scores go to the shorter routine?** They don't. With `--seed 370`, after `a b`,
   `c e` and `g h`, `hint` and `solve` aim for 20 in 14 beats, though `A C` scores 20 too. Preferring
   the shorter would be easier to type, but here it drops four hoops instead of one.
-- **Should a refused routine cancel the one rehearsed before it?** It doesn't, so `go` after a typo
-  performs the earlier one. The other way, you'd have to rehearse again first.
 
 ## Rules that must always hold
 1. My hoop scores exactly when no gap between its pushes exceeds its limit, including the gap where
@@ -23,6 +21,7 @@
 6. When the computer says that no routine can do something, none can.
 7. I only ever keep and toss hoops by typing their two letters apart, with a space, a tab or a comma
    between them.
+8. Whenever a refusal names a routine, that's the one that `go` then performs.
 
 ## Other rules
 - The opener takes turns 1, 4 and 5, and the other performer takes 2, 3 and 6. Two hoops are left.
@@ -32,6 +31,8 @@
 - Every hoop is set spinning just before beat 1. A push can't lift a hoop that has fallen.
 - A routine names only your own hoops, has no rests, and may be of any length. It may leave a hoop
   out, and that hoop then falls.
+- Once you've rehearsed a routine, your own or `solve`'s, a typo leaves it standing. The refusal of a
+  hoop that isn't yours, or of a line that can't be read, is then followed by a line that names it.
 - The show lasts until every hoop has been tried by the gap where its routine repeats. On a
   terminal it unfolds a line at a time, in at most about 15 seconds.
 - The share of the beats that a hand needs is rounded up, so it's over 100% exactly when there aren't

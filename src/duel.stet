@@ -93,7 +93,7 @@ pub fn Duel.respond(edit self, line: [u8]) -> List<Text> {
 
   match parse(line) {
     :blank => [@prompt()]
-    :unknown => ["Type hoops by their letters, or type help for the commands."]
+    :unknown => @refuse_typo("Type hoops by their letters, or type help for the commands.")
     :word(:go) => @go()
     :word(:help) => [rules, "", commands, "", @prompt()]
     :word(:hint) => [if @draft.is_over() { @routine_hint() } else { @draft_hint() }]
@@ -132,6 +132,11 @@ fn Duel.prompt(self) -> Text {
   rack = @draft.hoops_in(:rack)
   example = "{letter(rack[0].id)} {letter(rack[rack.size - 1].id)}"
   "Your turn ({later}).\nType a hoop to keep and a cheaper one to toss, such as {example}."
+}
+
+// If you meant to replace a rehearsed routine, you need to know that it still stands.
+fn Duel.refuse_typo(self, reason: Str) -> List<Text> {
+  if @stage is :rehearsed(_) { [reason, @prompt()] } else { [reason] }
 }
 
 fn Duel.pass(edit self) -> List<Text> {
@@ -228,11 +233,11 @@ fn Duel.try_routine(edit self, routine: Routine) -> List<Text> {
       and result.size >= 2
       and result[1].starts_with("Safe") == keeps_up(routine, @draft.hand(:you))
   } else {
-    identical(self, old self) and result.size == 1
+    identical(self, old self) and result.size == if @stage is :rehearsed(_) { 2 } else { 1 }
   }
 
   if routine.first_where(id => @draft.places[id] != :held(:you)) is some(stray) {
-    return ["{letter(stray)} isn't one of your hoops."]
+    return @refuse_typo("{letter(stray)} isn't one of your hoops.")
   }
 
   @stage = :rehearsed(routine)

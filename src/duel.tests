@@ -164,8 +164,10 @@ fn drafted_duel() -> Duel {
 test "after the draft, a row of your own hoops is rehearsed" {
   var duel = drafted_duel()
   expect duel.say("a b d").contains("This would score 30.")
-  expect duel.say("a b c") == "C isn't one of your hoops."
-  expect duel.say("a h") == "H isn't one of your hoops."
+
+  reminder = "Type go to perform A B D (3 beats), or rehearse another."
+  expect duel.respond("a b c") == ["C isn't one of your hoops.", reminder]
+  expect duel.respond("a h") == ["H isn't one of your hoops.", reminder]
 }
 
 test "go performs the last routine that was accepted, and ends the duel" {
