@@ -105,6 +105,13 @@ test "passing lets the rival open" {
   expect duel.draft.turns_taken == 1
 }
 
+test "the board doesn't say that a hoop of limit 3 needs at least 34% of the beats" {
+  var duel = Duel.new(5, :pro)
+  lines = duel.respond("pass")
+  expect lines.has("Your hoops     B    need about 34% of the beats")
+  expect lines.has("Rival's        A    need about 25% of the beats")
+}
+
 test "a pass can't start the draft again, after the rival's opening or at the end" {
   var duel = drafted_duel()
   if each(false, true) {
