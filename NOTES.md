@@ -35,8 +35,8 @@
   hoop that isn't yours, or of a line that can't be read, is then followed by a line that names it.
 - The show lasts until every hoop has been tried by the gap where its routine repeats. On a
   terminal it unfolds a line at a time, in at most about 15 seconds.
-- The share of the beats that a hand needs is rounded up, so it's over 100% exactly when there aren't
-  enough beats. A hand at or under 100% may still have no safe routine.
+- The board says "about" what share of the beats a hand needs. The number is rounded up, so it's over
+  100% exactly when there aren't enough beats. A hand at or under 100% may still have no safe routine.
 - Equal scores are a tie, and a score can be negative.
 - The same seed, rival and moves give the same duel, whether or not you ask for hints.
 - The end of the input is the same as `quit`. Both exit with 0, as a finished duel does.

@@ -21,7 +21,7 @@ fn hand_table(draft: Draft, performer: Performer) -> List<Text> {
   if hand.is_empty() { return [] }
 
   title = if performer == :you { "Your hoops" } else { "Rival's" }
-  hoop_table(title, hand, "    need at least {load_percent(hand)}% of the beats")
+  hoop_table(title, hand, "    need about {load_percent(hand)}% of the beats")
 }
 
 pub fn board(draft: Draft) -> List<Text> {

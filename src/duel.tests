@@ -13,7 +13,7 @@ test "the rival answers a turn with two of its own" {
     "Rival keeps G (applause 12, limit 9) and tosses L (applause 3, limit 7).",
   ]
   expect board(duel.draft).last_items(4) == [
-    "Your hoops     A   D   L    need at least 73% of the beats",
+    "Your hoops     A   D   L    need about 73% of the beats",
     "  applause    20  17   3",
     "  limit        3   4   7",
     "",
