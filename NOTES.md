@@ -21,7 +21,8 @@
 6. When the computer says that no routine can do something, none can.
 7. I only ever keep and toss hoops by typing their two letters apart, with a space, a tab or a comma
    between them.
-8. Whenever a refusal names a routine, that's the one that `go` then performs.
+8. A refused line changes nothing: not the rack, the hands, the turn or my rehearsed routine.
+9. Whenever a refusal names a routine, that's the one that `go` then performs.
 
 ## Other rules
 - The opener takes turns 1, 4 and 5, and the other performer takes 2, 3 and 6. Two hoops are left.

@@ -2,7 +2,7 @@
 // print.
 import random
 import ./board { board, describe }
-import ./command { Spacing, has_letters_apart, parse }
+import ./command { Command, Spacing, has_letters_apart, parse }
 import ./draft { Draft, Move, Refusal, turn_count }
 import ./hoop { HoopId, deal, hoop_count, letter }
 import ./judge { earnings, is_best_act, is_unbeatable, score }
@@ -55,6 +55,22 @@ spec fn keeps_hands(earlier: Draft, later: Draft) -> Bool {
   }
 }
 
+// Whether the duel acts on this line. It refuses any other, or just answers it.
+spec fn acts_on(duel: Duel, command: Command) -> Bool {
+  draft = duel.draft
+  match command {
+    :blank | :unknown | :word(:help | :hint | :look) => false
+    :word(:go) => duel.stage is :rehearsed(_)
+    :word(:pass) => draft.turns_taken == 0
+    :word(:quit) => true
+    :word(:solve) => draft.is_over()
+    :hoops(ids, _) if draft.is_over() => every id in ids { draft.places[id] == :held(:you) }
+    :hoops(ids, spacing) => ids is [keep, toss]
+      and spacing == :apart
+      and is_legal(draft, draft.places, Move { keep, toss })
+  }
+}
+
 pub fn Duel.new(seed: Int, skill: Skill) -> Duel {
   claim awaits_you(result.draft) and result.skill == skill
 
@@ -75,11 +91,10 @@ pub fn Duel.respond(edit self, line: [u8]) -> List<Text> {
   claim if awaits_you(old @draft) { awaits_you(@draft) }
   claim keeps_hands(old @draft, @draft) and @skill == old @skill
 
-  // Asking costs nothing, and only a routine or `solve` replaces the one that you rehearsed.
-  claim if parse(line) is :blank | :unknown | :word(:help | :hint | :look) {
-    identical(self, old self)
-  }
+  // Asking costs nothing, and nor does a refused line.
+  claim acts_on(old self, parse(line)) or identical(self, old self)
 
+  // Only a routine or `solve` replaces the one that you rehearsed.
   claim if parse(line) is not :hoops(_, _) | :word(:solve) { @is_over() or @stage == old @stage }
 
   // Unless you pass, no hoop moves until you type letters apart.

@@ -278,6 +278,21 @@ fn Duel.line_for(self, input: Input) -> List<u8> {
   }
 }
 
+// How each reply begins that tells you of a change.
+const confirmations: List<Text> = [
+  "You keep", "Rival keeps", "Rehearsing", "You perform", "You leave",
+]
+
+// Checks that the line gets an answer, and that it changes nothing unless the answer says so.
+fn Duel.check_answer(edit self, input: Input) {
+  before = (@draft, @stage)
+  reply = @respond(@line_for(input))
+  expect not reply.is_empty()
+
+  is_confirmed = confirmations.any(start => reply.any(line => line.starts_with(start)))
+  expect is_confirmed or (@draft, @stage) == before
+}
+
 test "whatever is typed gets an answer, and the duel can still be finished" (
   seed: Int,
   early: List<Input>,
@@ -285,7 +300,7 @@ test "whatever is typed gets an answer, and the duel can still be finished" (
 ) {
   var duel = Duel.new(seed, :pro)
   for input in early {
-    expect not duel.respond(duel.line_for(input)).is_empty()
+    duel.check_answer(input)
     if duel.is_over() { return }
   }
 
@@ -295,7 +310,7 @@ test "whatever is typed gets an answer, and the duel can still be finished" (
   }
 
   for input in late {
-    expect not duel.respond(duel.line_for(input)).is_empty()
+    duel.check_answer(input)
     if duel.is_over() { return }
   }
 
