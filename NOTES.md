@@ -1,13 +1,7 @@
 # Notes
 
 ## Open questions about the spec
-- **What does a fallen hoop cost?** The spec says that it doesn't score, and that you must perform
-  with everything you hold. If a fall were free, you could ignore a gift, and no gift could hurt. So
-  a fallen hoop's applause is taken off your score.
-- **What is "cheaper"?** It's read as strictly less applause.
-- **Should equal scores go to the shorter routine?** They don't. With `--seed 370`, after `a b`,
-  `c e` and `g h`, `hint` and `solve` aim for 20 in 14 beats, though `A C` scores 20 too. Preferring
-  the shorter would be easier to type, but here it drops four hoops instead of one.
+None.
 
 ## Rules that must always hold
 1. My hoop scores exactly when no gap between its pushes exceeds its limit, including the gap where
@@ -28,6 +22,7 @@
 - The opener takes turns 1, 4 and 5, and the other performer takes 2, 3 and 6. Two hoops are left.
 - In the draft, two hoops that aren't apart are refused for that, ahead of any other reason. A
   carriage return or a form feed doesn't set them apart. A routine's letters may run together.
+- "Cheaper" means strictly less applause.
 - Applause runs from 1 to 20, and no two hoops in a deal have the same. Limits run from 2 to 9.
 - Every hoop is set spinning just before beat 1. A push can't lift a hoop that has fallen.
 - A routine names only your own hoops, has no rests, and may be of any length. It may leave a hoop
@@ -38,6 +33,9 @@
   terminal it unfolds a line at a time, in at most about 15 seconds.
 - The board says "about" what share of the beats a hand needs. The number is rounded up, so it's over
   100% exactly when there aren't enough beats. A hand at or under 100% may still have no safe routine.
+- A fallen hoop costs its applause.
+- Where several choices of hoops score the same, `hint`, `solve` and the rival give up the dearest
+  hoop that they can, then the next dearest, even if another choice has a shorter routine.
 - Equal scores are a tie, and a score can be negative.
 - The same seed, rival and moves give the same duel, whether or not you ask for hints.
 - The end of the input is the same as `quit`. Both exit with 0, as a finished duel does.

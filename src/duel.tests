@@ -258,6 +258,15 @@ test "the routine's hint gives the target, and solve reaches it" {
   expect duel.say("go").contains("No routine scores more with your hoops.")
 }
 
+test "of two choices that score the same, the dearest hoop is given up, though it takes longer" {
+  var duel = Duel.new(370, :pro)
+  for line in ["a b", "c e", "g h"] { _ = duel.say(line) }
+  expect duel.say("ac").contains("This would score 20.")
+  expect duel.say("hint")
+    == "The best that you can score is 20: give up C, in a routine of 14 beats."
+  expect duel.respond("solve")[0] == "Rehearsing A G K A M G A N K A G M A N (14 beats)."
+}
+
 test "after a weak act, the best one is shown" {
   var duel = drafted_duel()
   _ = duel.say("a")
