@@ -23,7 +23,9 @@ you as much, so a gift with the wrong limit can wreck an act.
 | `solve` | have the computer write your best routine |
 | `look`, `help`, `quit` | see the hoops, see the rules, or leave |
 
-A move needs a space, a tab or a comma between its two letters, so a stray `hi` can't spend your turn.
+A move needs a space, a tab or a comma between its two letters, so a stray `hi` can't spend your
+turn. A routine's letters may run together. If you mistype one, the routine that you rehearsed
+before still stands, and the game names it.
 
 `--seed N` replays a deal. `--rival` chooses who drafts against you: the `rookie`, the `pro` (the
 default) or the `star`, who drafts perfectly. All three write a best-scoring routine for their hoops.
@@ -45,12 +47,16 @@ Here's a whole duel, lost by grabbing the dearest hoops:
   "Safe" exactly when every hoop that you hold stays up.
 - The judge scores both performers by the same count, over every hoop that they hold, and the one with
   the higher score is announced as the winner. The show is long enough to reach every fall.
-- A turn is accepted exactly when the draft is still on, both hoops are on the rack and the tossed
-  one is cheaper. It gives one to each performer and moves no other. A refused turn changes nothing.
-  No line that you type takes a hoop out of a hand, or plays the rival's turn.
+- Your turn is accepted exactly when the draft is still on, its letters are apart, both hoops are on
+  the rack and the tossed one is cheaper. It gives one to each performer and moves no other. No line
+  that you type takes a hoop out of a hand, or plays the rival's turn.
+- Apart from `pass`, no line moves a hoop unless it has a space, a tab or a comma between its letters.
+- A refused move, routine, `pass`, `go` or `solve` changes nothing, and nor does an unreadable line.
 - "That gift clashes!" comes exactly when some routine could keep all of your hoops up before the
   gift, and none can after it. "No routine scores more" comes exactly when none does.
-- You perform the routine that you last rehearsed. `hint`, `look` and `help` change nothing.
+- You perform the routine that you last rehearsed. `hint`, `look` and `help` change nothing. After a
+  rehearsal, the reply to a refused routine or an unreadable line ends by naming the one that `go`
+  would perform.
 - The rival's routine pushes only its own hoops, and no routine scores more with them. The same goes
   for the one that `solve` writes for you. No shorter routine keeps the same hoops up.
 - The star drafts perfectly: on each of its turns, any lead that it could force before its move,
@@ -65,8 +71,8 @@ applause.
 - That the computer always answers. The proofs cover the answers that it gives, and don't rule out a
   crash or an endless search. The searches are run on every set of up to six limits.
 - Dealing, the order of the turns, and how well the rookie and the pro draft.
-- Reading your options and lines, passing each move or routine on to its rule, and getting each
-  message to the screen. The proofs stop where it's written.
-- The rest of what's printed: the board, the hints, the reasons for a fall, the scores as they're
-  shown, and the show's rows and pace. A spectator follows whole duels from the printed lines, and
-  the printed show is compared with a separate countdown for each hoop.
+- Reading your options, and which command or hoops a line names. Passing each move or routine on to
+  its rule, and getting each message to the screen. The proofs stop where it's written.
+- The rest of what's printed: the board, the hints, the reasons for a refusal or a fall, routines and
+  scores as they're shown, and the show's rows and pace. A spectator follows whole duels from the
+  printed lines, and the printed show is compared with a separate countdown for each hoop.
