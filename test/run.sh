@@ -30,8 +30,10 @@ done
 {
   printf 'a n\nb m\ne k\n'
   awk 'BEGIN { for (i = 0; i < 100000; i++) printf "ba"; print "bb" }'
+  echo bac
   echo go
 } | "$PROGRAM" --seed 7 > out
 expect_text 'A (limit 3) falls on beat 200003'
+expect_text 'B A B B (200,002 beats), or rehearse another.'
 grep -q '^200003 .* X .*You drop A!$' out || { echo "the show doesn't reach A's fall"; exit 1; }
 expect_text 'Your rival wins, 50 to -44.'
