@@ -20,7 +20,7 @@ fn spacing_of(line: [u8]) -> Spacing {
   claim (result == :apart) == has_letters_apart(line)
 
   first = line.find_where(byte => byte.is_letter()) else return :together
-  last = line.find_last_where(byte => byte.is_letter()) else return :together
+  last = line.find_last_where(byte => byte.is_letter()) else panic("the line has a letter")
   if line[first..last].any(byte => byte is ' ' | '\t' | ',') { :apart } else { :together }
 }
 
