@@ -9,7 +9,8 @@ None.
 2. A routine that the computer calls safe never drops a hoop, however long it's repeated.
 3. My rival and I are judged by the same count, on every hoop that we took or were handed.
 4. Each turn keeps one hoop from the rack and tosses a cheaper one from the rack to the other
-   performer. No other hoop moves, and a refused turn changes nothing.
+   performer. No other hoop moves, and a refused turn changes nothing. Apart from `undo` and `next`,
+   no line takes a hoop out of a hand.
 5. The show that I watch is the one that's scored: a hoop falls on the first beat that it has waited
    too long.
 6. When the computer says that no routine can do something, none can.
@@ -17,6 +18,9 @@ None.
    between them.
 8. A refused line changes nothing: not the rack, the hands, the turn or my rehearsed routine.
 9. Whenever a refusal names a routine, that's the one that `go` then performs.
+10. Every lead that `why` gives is exact: from there I can force that much, and no more.
+11. After `undo`, the duel goes on exactly as if I had never made that move.
+12. `go` only performs a routine that I rehearsed since my hand last changed.
 
 ## Other rules
 - The opener takes turns 1, 4 and 5, and the other performer takes 2, 3 and 6. Two hoops are left.
@@ -38,4 +42,16 @@ None.
   hoop that they can, then the next dearest, even if another choice has a shorter routine.
 - Equal scores are a tie, and a score can be negative.
 - The same seed, rival and moves give the same duel, whether or not you ask for hints.
-- The end of the input is the same as `quit`. Both exit with 0, as a finished duel does.
+- After a show, everything is as it was just before `go`, including the rehearsed routine.
+- `why` reviews a finished draft, before or after a show, within two seconds. It changes nothing.
+- A lead is your final score less the rival's, if from there on you both draft perfectly and perform
+  best-scoring routines, whichever rival you chose and whatever you rehearsed. `why` gives the lead
+  before turn 1, with whoever really opened, and after each turn. A pass gets no line.
+- For a turn that gave something away, `why` names its performer's best move and the difference. Among
+  equal moves, that's the earliest letter to keep, then the earliest to toss. It ends with your turn
+  that gave away most, the earliest if equal, or says that you drafted perfectly.
+- `undo` takes back your latest move or your pass, with the rival's turns since, and forgets your
+  rehearsed routine. It works at any time, and can be repeated back to the start of the deal.
+- `next`, at any time, is a fresh start on the seed that's one higher, against the same rival. After
+  the largest seed, 9223372036854775807, comes 0. Nothing carries over, not even a move to undo.
+- Only `quit` or the end of the input leaves. They're the same, and both exit with 0.
