@@ -32,6 +32,7 @@ const commands: Str = """
   At any time
     hint       ask for a nudge
     look       see the hoops again
+    next       start the next deal
     help       see this page
     quit       leave the ring
   """
@@ -62,7 +63,7 @@ spec fn acts_on(duel: Duel, command: Command) -> Bool {
     :blank | :unknown | :word(:help | :hint | :look) => false
     :word(:go) => duel.stage is :rehearsed(_)
     :word(:pass) => draft.turns_taken == 0
-    :word(:quit) => true
+    :word(:next | :quit) => true
     :word(:solve) => draft.is_over()
     :hoops(ids, _) if draft.is_over() => every id in ids { draft.places[id] == :held(:you) }
     :hoops(ids, spacing) => ids is [keep, toss]
@@ -89,16 +90,24 @@ pub fn Duel.opening(self) -> List<Text> {
 pub fn Duel.respond(edit self, line: [u8]) -> List<Text> {
   require not @is_over()
   claim if awaits_you(old @draft) { awaits_you(@draft) }
-  claim keeps_hands(old @draft, @draft) and @skill == old @skill
+  claim keeps_hands(old @draft, @draft) or parse(line) == :word(:next)
+  claim @skill == old @skill
 
   // Asking costs nothing, and nor does a refused line.
   claim acts_on(old self, parse(line)) or identical(self, old self)
 
-  // Only a routine or `solve` replaces the one that you rehearsed.
-  claim if parse(line) is not :hoops(_, _) | :word(:solve) { @is_over() or @stage == old @stage }
+  // Only a routine or `solve` replaces the one that you rehearsed, and only `next` forgets it.
+  claim if parse(line) is not :hoops(_, _) | :word(:solve | :next) {
+    @is_over() or @stage == old @stage
+  }
 
-  // Unless you pass, no hoop moves until you type letters apart.
-  claim @draft == old @draft or parse(line) == :word(:pass) or has_letters_apart(line)
+  // Unless you pass or start a new deal, no hoop moves until you type letters apart.
+  claim @draft == old @draft or parse(line) is :word(:pass | :next) or has_letters_apart(line)
+
+  // `next` is a fresh start, so nothing carries over.
+  claim if parse(line) == :word(:next) {
+    identical(self, Duel.new(next_seed(old @seed), old @skill)) and result == @opening()
+  }
 
   // Unless you gave a command, `go` would now perform what you just typed, or you're told what.
   claim if parse(line) is not :word(_) and @stage is :rehearsed(routine) {
@@ -113,6 +122,7 @@ pub fn Duel.respond(edit self, line: [u8]) -> List<Text> {
     :word(:help) => [rules, "", commands, "", @prompt()]
     :word(:hint) => [if @draft.is_over() { @routine_hint() } else { @draft_hint() }]
     :word(:look) => @situation()
+    :word(:next) => @next_deal()
     :word(:pass) => @pass()
     :word(:quit) => @quit()
     :word(:solve) => @solve()
@@ -127,6 +137,17 @@ pub fn Duel.respond(edit self, line: [u8]) -> List<Text> {
 pub fn Duel.quit(edit self) -> List<Text> {
   @stage = :over
   ["You leave the ring."]
+}
+
+fn next_seed(seed: Int) -> Int {
+  claim result == seed + 1 or (seed == Int.max_value() and result == 0)
+
+  seed.checked_add(1) else 0
+}
+
+fn Duel.next_deal(edit self) -> List<Text> {
+  self = Duel.new(next_seed(@seed), @skill)
+  @opening()
 }
 
 fn Duel.situation(self) -> List<Text> { board(@draft) + [@prompt()] }

@@ -273,6 +273,20 @@ test "after a weak act, the best one is shown" {
   expect duel.say("go").contains("Your hoops could have scored 30, with A B D (3 beats).")
 }
 
+test "next forgets the draft and the rehearsed routine" {
+  var duel = drafted_duel()
+  _ = duel.say("abd")
+  fresh = Duel.new(8, :pro)
+  expect duel.respond(" Next ") == fresh.opening() and duel == fresh
+  expect duel.say("go").starts_with("You haven't rehearsed a routine yet.")
+}
+
+test "help lists every word" {
+  var duel = Duel.new(7, :pro)
+  page = duel.say("help")
+  for word in Word.all { expect page.contains("\n  {word.name} ") }
+}
+
 // Something that a player might type.
 type Input = word(Word) | pair(HoopId, Filler?, HoopId) | own_hoops(List<u8>) | noise(List<u8>)
 
@@ -289,7 +303,7 @@ fn Duel.line_for(self, input: Input) -> List<u8> {
 
 // How each reply begins that tells you of a change.
 const confirmations: List<Text> = [
-  "You keep", "Rival keeps", "Rehearsing", "You perform", "You leave",
+  "You keep", "Rival keeps", "Rehearsing", "You perform", "You leave", "KEEP EVERY HOOP UP",
 ]
 
 // Checks that the line gets an answer, and that it changes nothing unless the answer says so.
@@ -300,6 +314,13 @@ fn Duel.check_answer(edit self, input: Input) {
 
   is_confirmed = confirmations.any(start => reply.any(line => line.starts_with(start)))
   expect is_confirmed or (@draft, @stage) == before
+}
+
+fn Duel.finish_draft(edit self) {
+  while not @draft.is_over() {
+    rack = @draft.hoops_in(:rack)
+    expect @say("{letter(rack[0].id)} {letter(rack[1].id)}").starts_with("You keep")
+  }
 }
 
 test "whatever is typed gets an answer, and the duel can still be finished" (
@@ -313,14 +334,11 @@ test "whatever is typed gets an answer, and the duel can still be finished" (
     if duel.is_over() { return }
   }
 
-  while not duel.draft.is_over() {
-    rack = duel.draft.hoops_in(:rack)
-    expect duel.say("{letter(rack[0].id)} {letter(rack[1].id)}").starts_with("You keep")
-  }
-
+  duel.finish_draft()
   for input in late {
     duel.check_answer(input)
     if duel.is_over() { return }
+    duel.finish_draft()
   }
 
   _ = duel.say("solve")
@@ -337,10 +355,16 @@ test "whatever came before it, a typo names the routine that go performs, if the
     reply = duel.respond(duel.line_for(input))
     if duel.is_over() { return }
     if reply[0].strip_prefix("Rehearsing ") is some(rest) { standing = rest.trim_suffix(".") }
+    if not duel.draft.is_over() {
+      standing = none
+      duel.finish_draft()
+    }
   }
 
-  refusal = if has_stray_hoop { "C isn't one of your hoops." } else { not_understood }
-  reply = duel.respond(if has_stray_hoop { "abc" } else { "abz" })
+  stray = letter(duel.draft.hand(:rival)[0].id)
+  refusal = if has_stray_hoop { "{stray} isn't one of your hoops." } else { not_understood }
+  own = letter(duel.draft.hand(:you)[0].id)
+  reply = duel.respond(if has_stray_hoop { "{own}{stray}" } else { "{own}z" })
   if standing is some(routine) {
     expect reply == [refusal, "Type go to perform {routine}, or rehearse another."]
     expect duel.respond("go").has("You perform {routine}.")

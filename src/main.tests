@@ -21,6 +21,17 @@ test "with no seed, deals differ, and each can be played again" with scenarios {
   })
 }
 
+test "next prints what a fresh start on the next seed does, and after the largest comes 0"
+    with scenarios {
+  scenarios.run(main, autostart: false, () => {
+    (seed, next) = each((9, 10), (-1, 0), (Int.max_value(), 0))
+    first = run_command("--seed {seed} --rival rookie", input: "pass\n").stdout
+    second = run_command("--seed {next} --rival rookie", input: "a n\n").stdout
+    expect run_command("--seed {seed} --rival rookie", input: "pass\nnext\na n\n").stdout
+      == first.trim_suffix("You leave the ring.\n") + second
+  })
+}
+
 test "a wrong option is refused" with scenarios {
   scenarios.run(main, autostart: false, () => {
     expect run_command(each("--rival clown", "--seed x")).exit_code == 2
