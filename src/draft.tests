@@ -29,3 +29,10 @@ test "any draft can be played to its end, and leaves two hoops" (seed: u32, open
   [dear, cheap] = draft.hoops_in(:rack) else panic("two hoops are left")
   expect draft.play(Move { keep: dear.id, toss: cheap.id }) fails :draft_over
 }
+
+test "a draft rewinds to just what it was before each turn" (seed: u32, opener: Performer) {
+  finished = random_draft(seed, opener)
+  for turns in 0..=turn_count {
+    expect finished.rewound_to(turns) == random_draft(seed, opener, turns)
+  }
+}
