@@ -32,6 +32,7 @@ const commands: Str = """
   At any time
     hint       ask for a nudge
     look       see the hoops again
+    undo       take back your latest move
     next       start the next deal
     help       see this page
     quit       leave the ring
@@ -65,6 +66,7 @@ spec fn acts_on(duel: Duel, command: Command) -> Bool {
     :word(:pass) => draft.turns_taken == 0
     :word(:next | :quit) => true
     :word(:solve) => draft.is_over()
+    :word(:undo) => draft.turns_taken > 0 or draft.opener == :rival
     :hoops(ids, _) if draft.is_over() => every id in ids { draft.places[id] == :held(:you) }
     :hoops(ids, spacing) => ids is [keep, toss]
       and spacing == :apart
@@ -90,19 +92,21 @@ pub fn Duel.opening(self) -> List<Text> {
 pub fn Duel.respond(edit self, line: [u8]) -> List<Text> {
   require not @is_over()
   claim if awaits_you(old @draft) { awaits_you(@draft) }
-  claim keeps_hands(old @draft, @draft) or parse(line) == :word(:next)
+  claim keeps_hands(old @draft, @draft) or parse(line) is :word(:next | :undo)
   claim @skill == old @skill
 
   // Asking costs nothing, and nor does a refused line.
   claim acts_on(old self, parse(line)) or identical(self, old self)
 
-  // Only a routine or `solve` replaces the one that you rehearsed, and only `next` forgets it.
-  claim if parse(line) is not :hoops(_, _) | :word(:solve | :next) {
+  // Only a routine or `solve` replaces the one that you rehearsed. `next` and `undo` forget it.
+  claim if parse(line) is not :hoops(_, _) | :word(:solve | :next | :undo) {
     @is_over() or @stage == old @stage
   }
 
-  // Unless you pass or start a new deal, no hoop moves until you type letters apart.
-  claim @draft == old @draft or parse(line) is :word(:pass | :next) or has_letters_apart(line)
+  // Apart from these three words, no hoop moves until you type letters apart.
+  claim @draft == old @draft
+    or parse(line) is :word(:pass | :next | :undo)
+    or has_letters_apart(line)
 
   // `next` is a fresh start, so nothing carries over.
   claim if parse(line) == :word(:next) {
@@ -126,6 +130,7 @@ pub fn Duel.respond(edit self, line: [u8]) -> List<Text> {
     :word(:pass) => @pass()
     :word(:quit) => @quit()
     :word(:solve) => @solve()
+    :word(:undo) => @undo()
     :hoops(ids, spacing) => if @draft.is_over() {
       @try_routine(ids)
     } else {
@@ -213,6 +218,26 @@ fn explain(refusal: Refusal, move: Move) -> Text {
     :not_cheaper =>
       "{letter(move.toss)} isn't cheaper than {letter(move.keep)}. Name the one to keep first."
   }
+}
+
+fn Duel.undo(edit self) -> List<Text> {
+  movers = List.filled_by(@draft.turns_taken, turn => @draft.mover_on(turn))
+  if movers.find_last_where(mover => mover == :you) is some(turn) {
+    Move { keep, toss } = @draft.moves[turn]
+    @take_back("keeping {letter(keep)} and tossing {letter(toss)}", @draft.rewound_to(turn))
+  } else if @draft.opener == :rival {
+    @take_back("your pass", Draft.new(@draft.hoops, :you))
+  } else {
+    ["There's nothing to take back."]
+  }
+}
+
+fn Duel.take_back(edit self, what: Str, take earlier: Draft) -> List<Text> {
+  proved require earlier.hoops == @draft.hoops
+
+  @stage = :preparing
+  @draft = earlier
+  ["You take back {what}."] + @situation()
 }
 
 // Lets the rival move until it's the player's turn, or the draft ends.

@@ -273,11 +273,55 @@ test "after a weak act, the best one is shown" {
   expect duel.say("go").contains("Your hoops could have scored 30, with A B D (3 beats).")
 }
 
+const nothing_to_undo: Str = "There's nothing to take back."
+
+test "undo takes back your moves one at a time, with the rival's replies, and shows the board" {
+  var duel = Duel.new(7, :pro)
+  expect duel.say("undo") == nothing_to_undo
+  start = duel.say("look")
+  _ = duel.say("a n")
+  middle = duel.say("look")
+  reply = duel.say("b m")
+  expect duel.say("hi") == needs_a_space
+
+  expect duel.say("undo") == "You take back keeping B and tossing M.\n{middle}"
+  expect duel.say("b m") == reply
+  expect duel.say("UNDO") == "You take back keeping B and tossing M.\n{middle}"
+  expect duel.say("undo") == "You take back keeping A and tossing N.\n{start}"
+  expect duel.say("undo") == nothing_to_undo
+
+  _ = duel.say("pass")
+  expect duel.say("undo") == "You take back your pass.\n{start}"
+  expect duel.say("undo 1") == not_understood
+}
+
+test "undoing your first move after a pass leaves the pass standing" {
+  var duel = Duel.new(14, :star)
+  for line in ["pass", "f j", "d e", "m n"] { _ = duel.say(line) }
+  for move in ["M and tossing N", "D and tossing E", "F and tossing J"] {
+    expect duel.say("undo").starts_with("You take back keeping {move}.")
+  }
+
+  expect duel.say("pass") == "You can only pass before the first turn."
+}
+
+test "undo forgets the rehearsed routine, even if you then draft the same hand" {
+  var duel = drafted_duel()
+  _ = duel.say("abd")
+  expect duel.say("undo").ends_with("such as E K.")
+  expect duel.say("go").starts_with("You haven't rehearsed a routine yet.")
+  expect duel.respond("?") == [not_understood]
+
+  _ = duel.say(each("e k", "f k"))
+  expect duel.say("go").starts_with("You haven't rehearsed a routine yet.")
+}
+
 test "next forgets the draft and the rehearsed routine" {
   var duel = drafted_duel()
   _ = duel.say("abd")
   fresh = Duel.new(8, :pro)
   expect duel.respond(" Next ") == fresh.opening() and duel == fresh
+  expect duel.say("undo") == nothing_to_undo
   expect duel.say("go").starts_with("You haven't rehearsed a routine yet.")
 }
 
@@ -303,7 +347,8 @@ fn Duel.line_for(self, input: Input) -> List<u8> {
 
 // How each reply begins that tells you of a change.
 const confirmations: List<Text> = [
-  "You keep", "Rival keeps", "Rehearsing", "You perform", "You leave", "KEEP EVERY HOOP UP",
+  "You keep", "Rival keeps", "Rehearsing", "You perform", "You leave", "You take back",
+  "KEEP EVERY HOOP UP",
 ]
 
 // Checks that the line gets an answer, and that it changes nothing unless the answer says so.
@@ -343,6 +388,42 @@ test "whatever is typed gets an answer, and the duel can still be finished" (
 
   _ = duel.say("solve")
   expect duel.say("go").contains("No routine scores more with your hoops.")
+}
+
+// `advance` makes a legal move, or rehearses a routine once the draft is over.
+type Step = advance(u8, u8) | undo | pass | hint | solve
+
+fn Duel.advancing_line(self, first: u8, second: u8) -> Text {
+  var hoops = if @draft.is_over() { @draft.hand(:you) } else { @draft.hoops_in(:rack) }
+  one = hoops.remove(first % hoops.size).id
+  other = hoops[second % hoops.size].id
+  "{letter(min(one, other))} {letter(max(one, other))}"
+}
+
+test "after undo, the duel is one in which that move was never made" (
+  seed: Int,
+  steps: List<Step>,
+) {
+  fresh = Duel.new(seed, if seed % 2 == 0 { :rookie } else { :pro })
+  var duel = copy fresh, standing = List<Text>()
+  for step in steps {
+    line: Text = match step {
+      :advance(first, second) => duel.advancing_line(first, second)
+      :undo => "undo"
+      :pass => "pass"
+      :hint => "hint"
+      :solve => "solve"
+    }
+
+    reply = duel.say(line)
+    if reply.starts_with("You keep") or reply.starts_with("Rival keeps") { standing.push(line) }
+    if step != :undo { continue }
+
+    expect (reply == nothing_to_undo) == (standing.pop() is none)
+    var replayed = copy fresh
+    for move in standing { _ = replayed.say(move) }
+    expect duel == replayed
+  }
 }
 
 test "whatever came before it, a typo names the routine that go performs, if there is one" (
