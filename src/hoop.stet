@@ -2,7 +2,7 @@
 import random
 
 pub const hoop_count = 14
-const max_applause = 20
+pub const max_applause = 20
 
 // A hoop's place on the rack, which the player sees as a letter.
 pub type HoopId = Int where 0 <= it < hoop_count

@@ -60,6 +60,11 @@ pub spec fn can_force(
   }
 }
 
+// From these places, before this turn, you can force this lead, and no more.
+pub spec fn is_exact_lead(draft: Draft, places: [Place], turn: Int, lead: Int) -> Bool {
+  every goal: Int { can_force(draft, places, turn, :you, goal) == (goal <= lead) }
+}
+
 // Any lead that the mover could force before its turn, it can still force after.
 pub spec fn gives_nothing_away(draft: Draft, places_after: [Place]) -> Bool {
   every lead in Int.min_value() + 1..=Int.max_value() {

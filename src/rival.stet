@@ -5,9 +5,11 @@ part proofs/rival
 
 import random
 import ./draft { Draft, Move, Performer, Place, turn_count }
-import ./hoop { HoopId, hoop_count }
+import ./hoop { HoopId, hoop_count, max_applause }
 import ./outlook { HoopSet, Outlook, hand_of, is_in, members, only }
-import ./perfect { can_force, gives_nothing_away, held_by, is_legal, played, smaller_leads_follow }
+import ./perfect {
+  can_force, gives_nothing_away, held_by, is_exact_lead, is_legal, played, smaller_leads_follow,
+}
 
 // A rival plays the draft's last `exact_turns` perfectly. Before that, it tries each move in a
 // number of drafts that are finished at random.
@@ -21,6 +23,18 @@ pub table Skill | exact_turns: Int | trials: Int {
 data Position { own: HoopSet, other: HoopSet, turn: Int }
 
 type Lookahead { draft: read Draft, outlook: read Outlook, chooser: Performer }
+
+// Your final score less the rival's. No hoop adds more than its applause to that.
+pub type Lead = Int where -max_lead <= it <= max_lead
+const max_lead = hoop_count * max_applause
+
+fn Position.new(draft: Draft, chooser: Performer) -> Position {
+  Position {
+    own: hand_of(draft, chooser),
+    other: hand_of(draft, chooser.other()),
+    turn: draft.turns_taken,
+  }
+}
 
 // The ids on the rack, and so the dearest hoop first.
 fn Position.rack(self) -> List<HoopId> {
@@ -152,11 +166,7 @@ pub fn choose_move(draft: Draft, outlook: Outlook, skill: Skill, edit rng: rando
 
   chooser = draft.mover()
   lookahead = Lookahead { draft, outlook, chooser }
-  position = Position {
-    own: hand_of(draft, chooser),
-    other: hand_of(draft, chooser.other()),
-    turn: draft.turns_taken,
-  }
+  position = Position.new(draft, chooser)
 
   var best: Move? = none, best_worth = Int.min_value()
   moves = position.moves()
@@ -197,4 +207,39 @@ pub fn choose_move(draft: Draft, outlook: Outlook, skill: Skill, edit rng: rando
   }
 
   best else panic("an unfinished draft has a move")
+}
+
+// Your final lead, if from here on you both draft perfectly and perform best-scoring routines.
+pub fn perfect_lead(draft: Draft, outlook: Outlook) -> Lead {
+  proved require outlook.hoops == draft.hoops
+  claim is_exact_lead(draft, draft.places, draft.turns_taken, result)
+
+  lookahead = Lookahead { draft, outlook, chooser: :you }
+  lookahead.exact_lead(Position.new(draft, :you), -max_lead - 1, max_lead + 1)
+}
+
+// The first move, by the hoop to keep and then the hoop to toss, that leaves you with this lead.
+pub fn first_move_to(draft: Draft, outlook: Outlook, lead: Lead) -> Move? {
+  require not draft.is_over()
+  proved require outlook.hoops == draft.hoops
+  claim if result is some(move) {
+    is_legal(draft, draft.places, move)
+      and is_exact_lead(
+        draft,
+        played(draft.places, draft.mover(), move),
+        draft.turns_taken + 1,
+        lead,
+      )
+  }
+
+  lookahead = Lookahead { draft, outlook, chooser: :you }
+  position = Position.new(draft, :you)
+  for move in position.moves() {
+    // The narrowest range that tells this lead from all others is the quickest to search.
+    if lookahead.exact_lead(lookahead.after(position, move), lead - 1, lead + 1) == lead {
+      return move
+    }
+  }
+
+  none
 }

@@ -86,3 +86,29 @@ test "the pro outdrafts the rookie, and both only make legal moves" {
 
   expect pro_wins >= 15
 }
+
+test "the perfect lead is what trying every move gives, over the last three turns" (
+  seed: u32,
+  opener: Performer,
+) {
+  finished = random_draft(seed, opener)
+  outlook = Outlook.new(finished.hoops)
+  for turns in 3..=turn_count {
+    draft = finished.rewound_to(turns)
+    expect perfect_lead(draft, outlook) == plain_lead(draft, outlook, :you)
+  }
+}
+
+test "of the moves that leave the same lead, the first is by the kept hoop, then the tossed one" {
+  // Every hand stays up, so a move is worth the difference in applause.
+  var draft = Draft.new(hoops_with([9; 14]), :rival)
+  for keep in [0, 2, 4, 6, 8] { draft.play(Move { keep, toss: keep + 1 }) }
+  outlook = Outlook.new(draft.hoops)
+
+  // You're 1 behind, and K, L, M and N are left.
+  expect perfect_lead(draft, outlook) == 2
+  expect first_move_to(draft, outlook, 2) == Move { keep: 10, toss: 13 }
+  expect first_move_to(draft, outlook, 1) == Move { keep: 10, toss: 12 }
+  expect first_move_to(draft, outlook, 0) == Move { keep: 10, toss: 11 }
+  expect first_move_to(draft, outlook, each(-1, 3)) is none
+}
