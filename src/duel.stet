@@ -8,6 +8,7 @@ import ./hoop { HoopId, deal, hoop_count, letter }
 import ./judge { earnings, is_best_act, is_unbeatable, score }
 import ./outlook { HoopSet, Outlook, hand_of }
 import ./perfect { gives_nothing_away, is_legal, played }
+import ./recap { recap }
 import ./rehearsal { rehearse, spell }
 import ./rival { Skill, choose_move }
 import ./shorten { wastes_no_beats }
@@ -29,6 +30,7 @@ const commands: Str = """
     C H C J    rehearse this routine, as often as you like
     go         perform the routine that you last rehearsed
     solve      have the computer write your best routine
+    why        review the draft, turn by turn
   At any time
     hint       ask for a nudge
     look       see the hoops again
@@ -40,6 +42,7 @@ const commands: Str = """
 
 const clash_warning: Str = "That gift clashes! No routine can keep all of your hoops up now."
 const praise: Str = "No routine scores more with your hoops."
+const too_early: Str = "Finish the draft first, or type hint."
 
 type Stage = preparing | rehearsed(Routine) | over
 
@@ -61,7 +64,7 @@ spec fn keeps_hands(earlier: Draft, later: Draft) -> Bool {
 spec fn acts_on(duel: Duel, command: Command) -> Bool {
   draft = duel.draft
   match command {
-    :blank | :unknown | :word(:help | :hint | :look) => false
+    :blank | :unknown | :word(:help | :hint | :look | :why) => false
     :word(:go) => duel.stage is :rehearsed(_)
     :word(:pass) => draft.turns_taken == 0
     :word(:next | :quit) => true
@@ -131,6 +134,7 @@ pub fn Duel.respond(edit self, line: [u8]) -> List<Text> {
     :word(:quit) => @quit()
     :word(:solve) => @solve()
     :word(:undo) => @undo()
+    :word(:why) => if @draft.is_over() { recap(@draft, @outlook) } else { [too_early] }
     :hoops(ids, spacing) => if @draft.is_over() {
       @try_routine(ids)
     } else {
@@ -355,7 +359,7 @@ fn Duel.solve(edit self) -> List<Text> {
       and wastes_no_beats(@draft.hand(:you), routine)
   }
 
-  if not @draft.is_over() { return ["Finish the draft first, or type hint."] }
+  if not @draft.is_over() { return [too_early] }
 
   @try_routine(@outlook.best_routine(@your_hand()))
 }

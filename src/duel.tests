@@ -218,7 +218,7 @@ test "the routine that's named after a typo is the latest, whether it's yours or
 test "a line that isn't a routine leaves the rehearsed one in place" {
   var duel = drafted_duel()
   _ = duel.say("b a")
-  _ = duel.say(each("hint", "look", "help", "pass", "", "what?"))
+  _ = duel.say(each("hint", "look", "help", "pass", "why", "", "what?"))
   expect duel.say("go").contains("You perform B A (2 beats).")
 }
 
@@ -273,6 +273,75 @@ test "after a weak act, the best one is shown" {
   expect duel.say("go").contains("Your hoops could have scored 30, with A B D (3 beats).")
 }
 
+fn duel_after(seed: Int, skill: Skill, lines: [Str]) -> Duel {
+  var duel = Duel.new(seed, skill)
+  for line in lines { _ = duel.say(line) }
+  duel
+}
+
+const review_of_deal_7: Str = """
+  With perfect play, you start 1 ahead.
+  1. You kept A and tossed N: you're 5 behind. G I was 6 better.
+  2. Rival kept C and tossed D: you're 3 behind. F J was 2 better.
+  3. Rival kept G and tossed L: you're 2 behind. G H was 1 better.
+  4. You kept B and tossed M: you're 14 behind. E F was 12 better.
+  5. You kept E and tossed K: you're 20 behind. F K was 6 better.
+  6. Rival kept F and tossed I: you're 20 behind.
+  Your costliest turn was turn 4.
+  """
+
+test "why reviews a finished draft, whatever you rehearsed" {
+  var duel = Duel.new(7, :pro)
+  for line in ["a n", "b m", "e k"] {
+    expect duel.say("why") == "Finish the draft first, or type hint."
+    _ = duel.say(line)
+  }
+
+  expect duel.say("why") == review_of_deal_7
+  _ = duel.say("a")
+  expect duel.say(" WHY ") == review_of_deal_7
+}
+
+test "why gives no line to a pass, or to a move that was taken back" {
+  var duel = duel_after(14, :star, ["pass", "f j", "d e", "m n"])
+  expect duel.respond("why") == [
+    "With perfect play, you start level.",
+    "1. Rival kept A and tossed B: you're level.",
+    "2. You kept F and tossed J: you're level.",
+    "3. You kept D and tossed E: you're level.",
+    "4. Rival kept G and tossed I: you're level.",
+    "5. Rival kept H and tossed K: you're level.",
+    "6. You kept M and tossed N: you're level.",
+    "You drafted perfectly.",
+  ]
+
+  for line in ["undo", "undo", "undo", "m n", "k l", "f g"] { _ = duel.say(line) }
+  expect duel.respond("why") == [
+    "With perfect play, you start level.",
+    "1. Rival kept A and tossed B: you're level.",
+    "2. You kept M and tossed N: you're 12 behind. D E was 12 better.",
+    "3. You kept K and tossed L: you're 37 behind. D E was 25 better.",
+    "4. Rival kept C and tossed E: you're 37 behind.",
+    "5. Rival kept D and tossed I: you're 37 behind.",
+    "6. You kept F and tossed G: you're 40 behind. F H was 3 better.",
+    "Your costliest turn was turn 3.",
+  ]
+}
+
+test "why holds the rookie to perfect play, and names the earlier of two equal slips" {
+  var duel = duel_after(9, :rookie, ["d l", "h k", "c m"])
+  expect duel.respond("why") == [
+    "With perfect play, you start 11 ahead.",
+    "1. You kept D and tossed L: you're 14 behind. C E was 25 better.",
+    "2. Rival kept F and tossed G: you're 7 behind. C E was 7 better.",
+    "3. Rival kept A and tossed N: you're 25 ahead. C E was 32 better.",
+    "4. You kept H and tossed K: you're 21 ahead. C E was 4 better.",
+    "5. You kept C and tossed M: you're 4 behind. C E was 25 better.",
+    "6. Rival kept B and tossed E: you're 4 behind.",
+    "Your costliest turn was turn 1.",
+  ]
+}
+
 const nothing_to_undo: Str = "There's nothing to take back."
 
 test "undo takes back your moves one at a time, with the rival's replies, and shows the board" {
@@ -296,8 +365,7 @@ test "undo takes back your moves one at a time, with the rival's replies, and sh
 }
 
 test "undoing your first move after a pass leaves the pass standing" {
-  var duel = Duel.new(14, :star)
-  for line in ["pass", "f j", "d e", "m n"] { _ = duel.say(line) }
+  var duel = duel_after(14, :star, ["pass", "f j", "d e", "m n"])
   for move in ["M and tossing N", "D and tossing E", "F and tossing J"] {
     expect duel.say("undo").starts_with("You take back keeping {move}.")
   }

@@ -1,0 +1,60 @@
+// Reviews a finished draft: your lead after each turn, and what each turn gave away.
+import ./draft { Draft, turn_count }
+import ./hoop { letter }
+import ./outlook { Outlook }
+import ./rival { Lead, first_move_to, perfect_lead }
+
+fn standing(lead: Lead) -> Text {
+  if lead > 0 { "{lead} ahead" } else if lead < 0 { "{-lead} behind" } else { "level" }
+}
+
+// What the turn cost its own performer. `leads` has your lead before each turn, and after the last.
+fn given_away(draft: Draft, leads: [Lead], turn: Int) -> Int {
+  your_loss = leads[turn] - leads[turn + 1]
+  if draft.mover_on(turn) == :you { your_loss } else { -your_loss }
+}
+
+fn turn_line(draft: Draft, turn: Int, lead: Lead) -> Text {
+  name = if draft.mover_on(turn) == :you { "You" } else { "Rival" }
+  move = draft.moves[turn]
+  "{turn + 1}. {name} kept {letter(move.keep)} and tossed {letter(move.toss)}: "
+    + "you're {standing(lead)}."
+}
+
+// A best move leaves the lead as it was before the turn.
+fn advice(draft: Draft, outlook: Outlook, leads: [Lead], turn: Int) -> Text {
+  proved require outlook.hoops == draft.hoops
+
+  loss = given_away(draft, leads, turn)
+  if loss == 0 { return "" }
+
+  best = first_move_to(draft.rewound_to(turn), outlook, leads[turn])
+    else panic("some move keeps the lead")
+  " {letter(best.keep)} {letter(best.toss)} was {loss} better."
+}
+
+fn conclusion(draft: Draft, leads: [Lead]) -> Text {
+  var costliest: Int? = none, most = 0
+  for turn in 0..turn_count {
+    loss = given_away(draft, leads, turn)
+    if draft.mover_on(turn) == :you and loss > most {
+      costliest = turn
+      most = loss
+    }
+  }
+
+  turn = costliest else return "You drafted perfectly."
+  "Your costliest turn was turn {turn + 1}."
+}
+
+pub fn recap(draft: Draft, outlook: Outlook) -> List<Text> {
+  proved require draft.is_over() and outlook.hoops == draft.hoops
+
+  leads = List.filled_by(turn_count + 1, turns => perfect_lead(draft.rewound_to(turns), outlook))
+  var lines: List<Text> = ["With perfect play, you start {standing(leads[0])}."]
+  for turn in 0..turn_count {
+    lines.push(turn_line(draft, turn, leads[turn + 1]) + advice(draft, outlook, leads, turn))
+  }
+
+  lines + [conclusion(draft, leads)]
+}
