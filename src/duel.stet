@@ -1,5 +1,4 @@
-// One duel, from the deal to the verdict. It takes the player's lines and returns the lines to
-// print.
+// The duel that's being played. It takes the player's lines and returns the lines to print.
 import random
 import ./board { board, describe }
 import ./command { Command, Spacing, has_letters_apart, parse }
@@ -44,6 +43,9 @@ const clash_warning: Str = "That gift clashes! No routine can keep all of your h
 const praise: Str = "No routine scores more with your hoops."
 const too_early: Str = "Finish the draft first, or type hint."
 
+const after_show: Str =
+  "Type why to review the draft, undo to go back, next for a new deal, or quit."
+
 type Stage = preparing | rehearsed(Routine) | over
 
 pub type Duel { seed: Int, skill: Skill, draft: Draft, outlook: Outlook, stage: Stage = :preparing }
@@ -60,12 +62,11 @@ spec fn keeps_hands(earlier: Draft, later: Draft) -> Bool {
   }
 }
 
-// Whether the duel acts on this line. It refuses any other, or just answers it.
+// Whether this line may change the duel. It refuses any other, or just answers it.
 spec fn acts_on(duel: Duel, command: Command) -> Bool {
   draft = duel.draft
   match command {
-    :blank | :unknown | :word(:help | :hint | :look | :why) => false
-    :word(:go) => duel.stage is :rehearsed(_)
+    :blank | :unknown | :word(:go | :help | :hint | :look | :why) => false
     :word(:pass) => draft.turns_taken == 0
     :word(:next | :quit) => true
     :word(:solve) => draft.is_over()
@@ -98,8 +99,11 @@ pub fn Duel.respond(edit self, line: [u8]) -> List<Text> {
   claim keeps_hands(old @draft, @draft) or parse(line) is :word(:next | :undo)
   claim @skill == old @skill
 
-  // Asking costs nothing, and nor does a refused line.
+  // Asking costs nothing, and nor does a show or a refused line.
   claim acts_on(old self, parse(line)) or identical(self, old self)
+
+  // Only `quit` leaves.
+  claim @is_over() == (parse(line) == :word(:quit))
 
   // Only a routine or `solve` replaces the one that you rehearsed. `next` and `undo` forget it.
   claim if parse(line) is not :hoops(_, _) | :word(:solve | :next | :undo) {
@@ -142,6 +146,9 @@ pub fn Duel.respond(edit self, line: [u8]) -> List<Text> {
     }
   }
 }
+
+// Whether this reply plays out the two acts.
+pub fn is_show(reply: [Text]) -> Bool { reply.last() == after_show }
 
 pub fn Duel.quit(edit self) -> List<Text> {
   @stage = :over
@@ -309,23 +316,22 @@ fn Duel.try_routine(edit self, routine: Routine) -> List<Text> {
   rehearse(@draft.hand(:you), routine) + ["Type go to perform it, or rehearse another."]
 }
 
-fn Duel.go(edit self) -> List<Text> {
+fn Duel.go(self) -> List<Text> {
   // You perform what you rehearsed, and the rival gets the most that it can from its own hoops.
   claim before perform(draft, yours, rivals) {
-    draft == old @draft
-      and old @stage == :rehearsed(yours)
+    draft == @draft
+      and @stage == :rehearsed(yours)
       and is_best_act(draft.hand(:rival), rivals)
       and wastes_no_beats(draft.hand(:rival), rivals)
   }
 
-  claim before Duel.review(_, performed) { old @stage == :rehearsed(performed) }
-  claim (perform called) == (old @stage is :rehearsed(_))
+  claim before Duel.review(_, performed) { @stage == :rehearsed(performed) }
+  claim (perform called) == (@stage is :rehearsed(_))
 
   :rehearsed(routine) = @stage else return ["You haven't rehearsed a routine yet.", @prompt()]
   rival_routine = @outlook.best_routine(hand_of(@draft, :rival))
   lines = perform(@draft, routine, rival_routine) + [@review(routine)]
-  @stage = :over
-  lines + ["To play this deal again: --seed {@seed} --rival {@skill.name}"]
+  lines + ["To play this deal again: --seed {@seed} --rival {@skill.name}", after_show]
 }
 
 fn Duel.review(self, performed: Routine) -> Text {

@@ -177,7 +177,7 @@ test "after the draft, a row of your own hoops is rehearsed" {
   expect duel.respond("a h") == ["H isn't one of your hoops.", reminder]
 }
 
-test "go performs the last routine that was accepted, and ends the duel" {
+test "go performs the last routine that was accepted, and the duel stays on" {
   var duel = drafted_duel()
   expect duel.say("go").starts_with("You haven't rehearsed a routine yet.")
   for line in ["a", "a b d", "a b c"] { _ = duel.say(line) }
@@ -185,7 +185,23 @@ test "go performs the last routine that was accepted, and ends the duel" {
   show = duel.say("go")
   expect show.contains("You perform A B D (3 beats).")
   expect show.contains("Your rival wins, 50 to 30.")
-  expect duel.is_over()
+  expect not duel.is_over()
+}
+
+test "after a show you can perform the same routine again, or another, or go back" {
+  var duel = duel_after(7, :pro, ["a n", "b m", "e k", "abd", "undo", "f k"])
+  expect duel.say("abe") == "E isn't one of your hoops."
+  _ = duel.say("abf")
+  show = duel.say("go")
+  expect show.contains("Your rival wins, 52 to 26.")
+  expect duel.respond("x")
+    == [not_understood, "Type go to perform A B F (3 beats), or rehearse another."]
+  expect duel.say("go") == show
+
+  _ = duel.say("solve")
+  expect duel.say("go").contains("Your rival wins, 52 to 38.")
+  expect duel.say("undo").starts_with("You take back keeping F and tossing K.")
+  expect duel.say("go").starts_with("You haven't rehearsed a routine yet.")
 }
 
 const not_understood: Str = "Type hoops by their letters, or type help for the commands."
@@ -239,7 +255,7 @@ test "the draft's hint is the pro's, whoever you face" {
   expect duel.say("hint") == against_pro.say("hint")
 }
 
-test "the last line says how to play the same duel again" {
+test "a show ends with how to play the same duel again, and what you can do now" {
   var duel = Duel.new(-12, :rookie)
   while not duel.draft.is_over() {
     rack = duel.draft.hoops_in(:rack)
@@ -247,7 +263,10 @@ test "the last line says how to play the same duel again" {
   }
 
   _ = duel.say("solve")
-  expect duel.respond("go").last() == "To play this deal again: --seed -12 --rival rookie"
+  expect duel.respond("go").last_items(2) == [
+    "To play this deal again: --seed -12 --rival rookie",
+    "Type why to review the draft, undo to go back, next for a new deal, or quit.",
+  ]
 }
 
 test "the routine's hint gives the target, and solve reaches it" {
@@ -300,6 +319,8 @@ test "why reviews a finished draft, whatever you rehearsed" {
   expect duel.say("why") == review_of_deal_7
   _ = duel.say("a")
   expect duel.say(" WHY ") == review_of_deal_7
+  _ = duel.say("go")
+  expect duel.say("why") == review_of_deal_7
 }
 
 test "why gives no line to a pass, or to a move that was taken back" {
@@ -386,7 +407,7 @@ test "undo forgets the rehearsed routine, even if you then draft the same hand" 
 
 test "next forgets the draft and the rehearsed routine" {
   var duel = drafted_duel()
-  _ = duel.say("abd")
+  for line in ["abd", each("look", "go")] { _ = duel.say(line) }
   fresh = Duel.new(8, :pro)
   expect duel.respond(" Next ") == fresh.opening() and duel == fresh
   expect duel.say("undo") == nothing_to_undo
@@ -415,7 +436,7 @@ fn Duel.line_for(self, input: Input) -> List<u8> {
 
 // How each reply begins that tells you of a change.
 const confirmations: List<Text> = [
-  "You keep", "Rival keeps", "Rehearsing", "You perform", "You leave", "You take back",
+  "You keep", "Rival keeps", "Rehearsing", "You leave", "You take back",
   "KEEP EVERY HOOP UP",
 ]
 
@@ -424,6 +445,7 @@ fn Duel.check_answer(edit self, input: Input) {
   before = (@draft, @stage)
   reply = @respond(@line_for(input))
   expect not reply.is_empty()
+  expect is_show(reply) == reply.any(line => line.starts_with("You perform"))
 
   is_confirmed = confirmations.any(start => reply.any(line => line.starts_with(start)))
   expect is_confirmed or (@draft, @stage) == before
@@ -459,7 +481,7 @@ test "whatever is typed gets an answer, and the duel can still be finished" (
 }
 
 // `advance` makes a legal move, or rehearses a routine once the draft is over.
-type Step = advance(u8, u8) | undo | pass | hint | solve
+type Step = advance(u8, u8) | undo | pass | hint | solve | go
 
 fn Duel.advancing_line(self, first: u8, second: u8) -> Text {
   var hoops = if @draft.is_over() { @draft.hand(:you) } else { @draft.hoops_in(:rack) }
@@ -481,6 +503,7 @@ test "after undo, the duel is one in which that move was never made" (
       :pass => "pass"
       :hint => "hint"
       :solve => "solve"
+      :go => "go"
     }
 
     reply = duel.say(line)
@@ -500,7 +523,7 @@ test "whatever came before it, a typo names the routine that go performs, if the
 ) {
   var duel = drafted_duel(), standing: Text? = none
   for input in inputs {
-    if input is :word(:go | :quit) { continue }
+    if input is :word(:quit) { continue }
     reply = duel.respond(duel.line_for(input))
     if duel.is_over() { return }
     if reply[0].strip_prefix("Rehearsing ") is some(rest) { standing = rest.trim_suffix(".") }

@@ -2,7 +2,7 @@
 import cli
 import io
 import tasks
-import ./duel { Duel }
+import ./duel { Duel, is_show }
 import ./rival { Skill }
 
 // Draft hoops against the computer, then write a routine that keeps them up.
@@ -46,7 +46,7 @@ fn main() -> u8 {
   while not duel.is_over() {
     line = input.read_line() catch e { return io.report(2, "hoops: {e}") }
     reply = if line is some(typed) { duel.respond(typed) } else { duel.quit() }
-    if duel.is_over() { print_finale(reply) } else { print(reply) }
+    if is_show(reply) { print_finale(reply) } else { print(reply) }
   }
 
   0

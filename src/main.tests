@@ -41,7 +41,7 @@ test "a wrong option is refused" with scenarios {
 test "on a terminal, the show unfolds over time" with scenarios {
   scenarios.run(main, autostart: false, () => {
     game = start_command("--seed 7", has_terminal: true)
-    game.type_text("a n\nb m\ne k\nabd\ngo\n")
+    game.type_text("a n\nb m\ne k\nabd\ngo\nquit\n")
     expect becomes_true(1s, () => game.terminal_output().contains("You perform A B D"))
     expect not game.terminal_output().contains("wins")
     expect game.wait_for_exit(20s) == 0
@@ -49,10 +49,35 @@ test "on a terminal, the show unfolds over time" with scenarios {
   })
 }
 
+test "on a terminal, the game stays on after a show, and only shows unfold" with scenarios {
+  scenarios.run(main, autostart: false, () => {
+    game = start_command("--seed 7", has_terminal: true)
+    game.type_text("a n\nb m\ne k\nabd\ngo\n")
+    expect becomes_true(20s, () => game.terminal_output().contains("for a new deal, or quit."))
+
+    game.type_text("go\n")
+    expect becomes_true(1s, () => game.terminal_output().count("You perform A B D") == 2)
+    expect game.terminal_output().count("wins") == 1
+    expect becomes_true(20s, () => game.terminal_output().count("for a new deal, or quit.") == 2)
+
+    game.type_text("why\nundo\nnext\nquit\n")
+    expect game.wait_for_exit(1s) == 0
+    expect game.terminal_output().contains("KEEP EVERY HOOP UP: deal 8, against the pro")
+  })
+}
+
+test "the end of the input leaves after a show too" with scenarios {
+  scenarios.run(main, autostart: false, () => {
+    run = run_command("--seed 370", input: "a b\nc e\ng h\nac\ngo\n")
+    expect run.exit_code == 0
+    expect run.stdout.ends_with("next for a new deal, or quit.\nYou leave the ring.\n")
+  })
+}
+
 test "on a terminal, a long show is over in about 15 seconds" with scenarios {
   scenarios.run(main, autostart: false, () => {
     game = start_command("--seed 7", has_terminal: true)
-    game.type_text("a n\nb m\ne k\n{"abd".repeat(100)}\ngo\n")
+    game.type_text("a n\nb m\ne k\n{"abd".repeat(100)}\ngo\nquit\n")
     expect game.wait_for_exit(16s) == 0
     expect game.terminal_output().contains("Your rival wins, 50 to 30.")
   })
