@@ -115,6 +115,8 @@ pub fn Duel.respond(edit self, line: [u8]) -> List<Text> {
     or parse(line) is :word(:pass | :next | :undo)
     or has_letters_apart(line)
 
+  claim if parse(line) == :word(:why) and @draft.is_over() { result == recap(@draft, @outlook) }
+
   // `next` is a fresh start, so nothing carries over.
   claim if parse(line) == :word(:next) {
     identical(self, Duel.new(next_seed(old @seed), old @skill)) and result == @opening()

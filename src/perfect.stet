@@ -99,3 +99,18 @@ pub proof fn smaller_leads_follow(
     }
   }
 }
+
+pub proof fn two_goals_settle_the_lead(draft: Draft, places: [Place], turn: Int, lead: Int) {
+  claim if can_force(draft, places, turn, :you, lead)
+      and not can_force(draft, places, turn, :you, lead + 1) {
+    is_exact_lead(draft, places, turn, lead)
+  } by {
+    prove every goal: Int { can_force(draft, places, turn, :you, goal) == (goal <= lead) } by {
+      if goal <= lead {
+        smaller_leads_follow(draft, places, turn, :you, lead, goal)
+      } else {
+        smaller_leads_follow(draft, places, turn, :you, goal, lead + 1)
+      }
+    }
+  }
+}

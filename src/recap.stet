@@ -2,7 +2,13 @@
 import ./draft { Draft, turn_count }
 import ./hoop { letter }
 import ./outlook { Outlook }
+import ./perfect { is_exact_lead }
 import ./rival { Lead, first_move_to, perfect_lead }
+
+// From this point in the draft, you can force this lead, and no more.
+spec fn is_exact(draft: Draft, lead: Int) -> Bool {
+  is_exact_lead(draft, draft.places, draft.turns_taken, lead)
+}
 
 fn standing(lead: Lead) -> Text {
   if lead > 0 { "{lead} ahead" } else if lead < 0 { "{-lead} behind" } else { "level" }
@@ -49,6 +55,20 @@ fn conclusion(draft: Draft, leads: [Lead]) -> Text {
 
 pub fn recap(draft: Draft, outlook: Outlook) -> List<Text> {
   proved require draft.is_over() and outlook.hoops == draft.hoops
+  claim result.size == turn_count + 2
+
+  // Each lead that's written is exact, for the draft as it stood at that point.
+  claim any lead: Lead {
+    is_exact(draft.rewound_to(0), lead)
+      and result[0] == "With perfect play, you start {standing(lead)}."
+  }
+
+  claim every turn in 0..turn_count {
+    any lead: Lead {
+      is_exact(draft.rewound_to(turn + 1), lead)
+        and result[turn + 1].starts_with(turn_line(draft, turn, lead))
+    }
+  }
 
   leads = List.filled_by(turn_count + 1, turns => perfect_lead(draft.rewound_to(turns), outlook))
   var lines: List<Text> = ["With perfect play, you start {standing(leads[0])}."]

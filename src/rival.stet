@@ -9,6 +9,7 @@ import ./hoop { HoopId, hoop_count, max_applause }
 import ./outlook { HoopSet, Outlook, hand_of, is_in, members, only }
 import ./perfect {
   can_force, gives_nothing_away, held_by, is_exact_lead, is_legal, played, smaller_leads_follow,
+  two_goals_settle_the_lead,
 }
 
 // A rival plays the draft's last `exact_turns` perfectly. Before that, it tries each move in a
@@ -215,7 +216,12 @@ pub fn perfect_lead(draft: Draft, outlook: Outlook) -> Lead {
   claim is_exact_lead(draft, draft.places, draft.turns_taken, result)
 
   lookahead = Lookahead { draft, outlook, chooser: :you }
-  lookahead.exact_lead(Position.new(draft, :you), -max_lead - 1, max_lead + 1)
+  position = Position.new(draft, :you)
+  prove lookahead.places(position) == draft.places
+  proof no_shared_bits(position.own, position.other)
+  lead = lookahead.exact_lead(position, -max_lead - 1, max_lead + 1)
+  proof two_goals_settle_the_lead(draft, draft.places, draft.turns_taken, lead)
+  lead
 }
 
 // The first move, by the hoop to keep and then the hoop to toss, that leaves you with this lead.
@@ -234,9 +240,14 @@ pub fn first_move_to(draft: Draft, outlook: Outlook, lead: Lead) -> Move? {
 
   lookahead = Lookahead { draft, outlook, chooser: :you }
   position = Position.new(draft, :you)
+  prove lookahead.places(position) == draft.places
+  proof no_shared_bits(position.own, position.other)
+  proof lookahead.legal_moves(position)
   for move in position.moves() {
     // The narrowest range that tells this lead from all others is the quickest to search.
     if lookahead.exact_lead(lookahead.after(position, move), lead - 1, lead + 1) == lead {
+      spec places = played(draft.places, draft.mover(), move)
+      proof two_goals_settle_the_lead(draft, places, draft.turns_taken + 1, lead)
       return move
     }
   }
