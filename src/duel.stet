@@ -1,8 +1,10 @@
 // The duel that's being played. It takes the player's lines and returns the lines to print.
+part proofs/duel
+
 import random
 import ./board { board, describe }
 import ./command { Command, Spacing, has_letters_apart, parse }
-import ./draft { Draft, Move, Refusal, turn_count }
+import ./draft { Draft, Move, Refusal, moves_settle_the_draft, turn_count }
 import ./hoop { HoopId, deal, hoop_count, letter }
 import ./judge { earnings, is_best_act, is_unbeatable, score }
 import ./outlook { HoopSet, Outlook, hand_of }
@@ -50,7 +52,9 @@ type Stage = preparing | rehearsed(Routine) | over
 
 pub type Duel { seed: Int, skill: Skill, draft: Draft, outlook: Outlook, stage: Stage = :preparing }
   claim @outlook.hoops == @draft.hoops
-  claim if @stage is :rehearsed(_) { @draft.is_over() }
+  claim if @stage is :rehearsed(routine) {
+    @draft.is_over() and every id in routine { @draft.places[id] == :held(:you) }
+  }
 
 // Your lines are only read when it isn't the rival's turn.
 spec fn awaits_you(draft: Draft) -> Bool { draft.is_over() or draft.mover() == :you }
@@ -60,6 +64,20 @@ spec fn keeps_hands(earlier: Draft, later: Draft) -> Bool {
   later.hoops == earlier.hoops and every id in 0..hoop_count {
     if earlier.places[id] != :rack { later.places[id] == earlier.places[id] }
   }
+}
+
+// `later` is `earlier` after one move or pass of yours, and any turns that the rival took after it.
+spec fn is_one_move_on(earlier: Draft, later: Draft) -> Bool {
+  turn = earlier.turns_taken
+  later.hoops == earlier.hoops
+    and earlier.mover() == :you
+    and if later.opener == earlier.opener {
+      turn < later.turns_taken
+        and later.moves[..turn] == earlier.moves
+        and every after in turn + 1..later.turns_taken { later.mover_on(after) == :rival }
+    } else {
+      turn == 0 and every after in 0..later.turns_taken { later.mover_on(after) == :rival }
+    }
 }
 
 // Whether this line may change the duel. It refuses any other, or just answers it.
@@ -116,6 +134,26 @@ pub fn Duel.respond(edit self, line: [u8]) -> List<Text> {
     or has_letters_apart(line)
 
   claim if parse(line) == :word(:why) and @draft.is_over() { result == recap(@draft, @outlook) }
+
+  // `undo` goes back to just before your latest move, which is any other change to the draft.
+  claim if parse(line) == :word(:undo) {
+    every earlier: Draft {
+      if is_one_move_on(earlier, old @draft) {
+        identical(self, Duel { ..old self, draft: earlier, stage: :preparing })
+      }
+    }
+  } else if parse(line) != :word(:next) and awaits_you(old @draft) {
+    identical(self, Duel { ..old self, draft: @draft, stage: @stage })
+      and (@draft == old @draft or is_one_move_on(old @draft, @draft))
+  }
+
+  // A routine stands only if you just rehearsed it, or if it stood before and no hoop has moved.
+  claim if @stage is :rehearsed(routine) {
+    @draft == old @draft
+      and (old @stage == @stage
+        or parse(line) == :word(:solve)
+        or (parse(line) is :hoops(ids, _) and ids == routine))
+  }
 
   // `next` is a fresh start, so nothing carries over.
   claim if parse(line) == :word(:next) {
@@ -194,6 +232,8 @@ fn Duel.refuse_typo(self, reason: Str) -> List<Text> {
 }
 
 fn Duel.pass(edit self) -> List<Text> {
+  claim if awaits_you(old @draft) { @draft == old @draft or is_one_move_on(old @draft, @draft) }
+
   if @draft.turns_taken > 0 { return ["You can only pass before the first turn."] }
 
   @draft = Draft.new(@draft.hoops, :rival)
@@ -211,6 +251,8 @@ fn Duel.take_turn(edit self, ids: [HoopId], spacing: Spacing) -> List<Text> {
   } else {
     identical(self, old self)
   }
+
+  claim if awaits_you(old @draft) { @draft == old @draft or is_one_move_on(old @draft, @draft) }
 
   [keep, toss] = ids else return ["Name two hoops: one to keep, then a cheaper one to toss."]
   if spacing == :together {
@@ -234,11 +276,35 @@ fn explain(refusal: Refusal, move: Move) -> Text {
 }
 
 fn Duel.undo(edit self) -> List<Text> {
+  claim identical(self, old self) or (@stage == :preparing and @draft.mover() == :you)
+  claim every earlier: Draft {
+    if is_one_move_on(earlier, old @draft) { @draft == earlier and @stage == :preparing }
+  }
+
   movers = List.filled_by(@draft.turns_taken, turn => @draft.mover_on(turn))
   if movers.find_last_where(mover => mover == :you) is some(turn) {
+    prove every earlier: Draft {
+      if is_one_move_on(earlier, @draft) {
+        earlier.opener == @draft.opener and earlier.turns_taken == turn
+      }
+    } by {
+      prove movers[turn] == :you
+      prove if earlier.turns_taken < @draft.turns_taken {
+        movers[earlier.turns_taken] == @draft.mover_on(earlier.turns_taken)
+      }
+    }
+
     Move { keep, toss } = @draft.moves[turn]
     @take_back("keeping {letter(keep)} and tossing {letter(toss)}", @draft.rewound_to(turn))
   } else if @draft.opener == :rival {
+    prove every earlier: Draft {
+      if is_one_move_on(earlier, @draft) { earlier.opener == :you and earlier.moves == [] }
+    } by {
+      prove if earlier.turns_taken < @draft.turns_taken {
+        movers[earlier.turns_taken] == @draft.mover_on(earlier.turns_taken)
+      }
+    }
+
     @take_back("your pass", Draft.new(@draft.hoops, :you))
   } else {
     ["There's nothing to take back."]
@@ -250,12 +316,16 @@ fn Duel.take_back(edit self, what: Str, take earlier: Draft) -> List<Text> {
 
   @stage = :preparing
   @draft = earlier
+  proof moves_settle_the_draft(@draft)
   ["You take back {what}."] + @situation()
 }
 
 // Lets the rival move until it's the player's turn, or the draft ends.
 fn Duel.hand_over(edit self) -> List<Text> {
   claim awaits_you(@draft) and keeps_hands(old @draft, @draft)
+  claim @draft.opener == old @draft.opener
+    and @draft.moves[..old @draft.turns_taken] == old @draft.moves
+  claim every turn in old @draft.turns_taken..@draft.turns_taken { @draft.mover_on(turn) == :rival }
 
   var lines = List<Text>()
   while not @draft.is_over() and @draft.mover() == :rival { lines += @rival_turn() }
