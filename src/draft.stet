@@ -106,11 +106,3 @@ pub fn Draft.rewound_to(self, turns: Int) -> Draft {
 
   earlier
 }
-
-pub proof fn moves_settle_the_draft(draft: Draft) {
-  claim every other: Draft {
-    if other.hoops == draft.hoops and other.opener == draft.opener and other.moves == draft.moves {
-      other == draft
-    }
-  }
-}

@@ -4,7 +4,7 @@ part proofs/duel
 import random
 import ./board { board, describe }
 import ./command { Command, Spacing, has_letters_apart, parse }
-import ./draft { Draft, Move, Refusal, moves_settle_the_draft, turn_count }
+import ./draft { Draft, Move, Refusal, turn_count }
 import ./hoop { HoopId, deal, hoop_count, letter }
 import ./judge { earnings, is_best_act, is_unbeatable, score }
 import ./outlook { HoopSet, Outlook, hand_of }
@@ -282,29 +282,17 @@ fn Duel.undo(edit self) -> List<Text> {
   }
 
   movers = List.filled_by(@draft.turns_taken, turn => @draft.mover_on(turn))
-  if movers.find_last_where(mover => mover == :you) is some(turn) {
-    prove every earlier: Draft {
-      if is_one_move_on(earlier, @draft) {
-        earlier.opener == @draft.opener and earlier.turns_taken == turn
-      }
-    } by {
-      prove movers[turn] == :you
-      prove if earlier.turns_taken < @draft.turns_taken {
-        movers[earlier.turns_taken] == @draft.mover_on(earlier.turns_taken)
-      }
-    }
 
+  prove every earlier: Draft {
+    if is_one_move_on(earlier, @draft) and earlier.opener == @draft.opener {
+      movers[earlier.turns_taken] == :you
+    }
+  }
+
+  if movers.find_last_where(mover => mover == :you) is some(turn) {
     Move { keep, toss } = @draft.moves[turn]
     @take_back("keeping {letter(keep)} and tossing {letter(toss)}", @draft.rewound_to(turn))
   } else if @draft.opener == :rival {
-    prove every earlier: Draft {
-      if is_one_move_on(earlier, @draft) { earlier.opener == :you and earlier.moves == [] }
-    } by {
-      prove if earlier.turns_taken < @draft.turns_taken {
-        movers[earlier.turns_taken] == @draft.mover_on(earlier.turns_taken)
-      }
-    }
-
     @take_back("your pass", Draft.new(@draft.hoops, :you))
   } else {
     ["There's nothing to take back."]
@@ -316,7 +304,6 @@ fn Duel.take_back(edit self, what: Str, take earlier: Draft) -> List<Text> {
 
   @stage = :preparing
   @draft = earlier
-  proof moves_settle_the_draft(@draft)
   ["You take back {what}."] + @situation()
 }
 

@@ -218,7 +218,6 @@ pub fn perfect_lead(draft: Draft, outlook: Outlook) -> Lead {
   lookahead = Lookahead { draft, outlook, chooser: :you }
   position = Position.new(draft, :you)
   prove lookahead.places(position) == draft.places
-  proof no_shared_bits(position.own, position.other)
   lead = lookahead.exact_lead(position, -max_lead - 1, max_lead + 1)
   proof two_goals_settle_the_lead(draft, draft.places, draft.turns_taken, lead)
   lead
