@@ -37,3 +37,19 @@ expect_text 'A (limit 3) falls on beat 200003'
 expect_text 'B A B B (200,002 beats), or rehearse another.'
 grep -q '^200003 .* X .*You drop A!$' out || { echo "the show doesn't reach A's fall"; exit 1; }
 expect_text 'Your rival wins, 50 to -44.'
+
+# Of 15,000 deals that were timed, this is among the slowest to review. It gets two seconds of
+# processor time, so that a busy machine doesn't count against it.
+printf 'pass\nc f\nb i\ng m\nwhy\n' | (ulimit -t 2; "$PROGRAM" --seed 6113 --rival rookie) > out
+expect_text "3. You kept B and tossed I: you're 22 behind. D M was 21 better."
+expect_text 'Your costliest turn was turn 3.'
+
+# There's no limit on trying again.
+{
+  printf 'a n\nb m\n'
+  awk 'BEGIN { for (i = 0; i < 1000; i++) print "f k\nabf\ngo\nundo" }'
+  printf 'e k\nwhy\nnext\n'
+} | "$PROGRAM" --seed 7 > out
+[ "$(grep -c '^Your rival wins, 52 to 26\.$' out)" = 1000 ] || { echo "a retry differed"; exit 1; }
+expect_text "5. You kept E and tossed K: you're 20 behind. F K was 6 better."
+expect_text 'KEEP EVERY HOOP UP: deal 8, against the pro'
