@@ -21,11 +21,18 @@ you as much, so a gift with the wrong limit can wreck an act.
 | `go` | perform the routine that you last rehearsed |
 | `hint` | get a suggested move, or after the draft, the score to aim for |
 | `solve` | have the computer write your best routine |
+| `why` | review the finished draft, and see which turn cost you most |
+| `undo` | take back your latest move or pass, and the rival's turns since |
+| `next` | start the deal whose seed is one higher |
 | `look`, `help`, `quit` | see the hoops, see the rules, or leave |
 
 A move needs a space, a tab or a comma between its two letters, so a stray `hi` can't spend your
 turn. A routine's letters may run together. If you mistype one, the routine that you rehearsed
 before still stands, and the game names it.
+
+The game stays on after a show, so you can perform again, or `undo` and try another move. `why` gives
+your lead after each turn, if from there on you both play perfectly, and a better move wherever
+there was one.
 
 `--seed N` replays a deal. `--rival` chooses who drafts against you: the `rookie`, the `pro` (the
 default) or the `star`, who drafts perfectly. All three write a best-scoring routine for their hoops.
@@ -33,9 +40,9 @@ default) or the `star`, who drafts perfectly. All three write a best-scoring rou
 The computer first chooses which hoops to keep up, by score alone, and then writes the shortest
 routine for those. Another choice of hoops may score as much in fewer beats.
 
-Here's a whole duel, lost by grabbing the dearest hoops:
+Here's a whole duel, lost by grabbing the dearest hoops, and its review:
 
-    printf 'a n\nb m\ne k\nsolve\ngo\n' | tmp/main --seed 7
+    printf 'a n\nb m\ne k\nsolve\ngo\nwhy\n' | tmp/main --seed 7
 
 ## How sure it is
 
@@ -49,14 +56,20 @@ Here's a whole duel, lost by grabbing the dearest hoops:
   the higher score is announced as the winner. The show is long enough to reach every fall.
 - Your turn is accepted exactly when the draft is still on, its letters are apart, both hoops are on
   the rack and the tossed one is cheaper. It gives one to each performer and moves no other. No line
-  that you type takes a hoop out of a hand, or plays the rival's turn.
-- Apart from `pass`, no line moves a hoop unless it has a space, a tab or a comma between its letters.
-- A refused move, routine, `pass`, `go` or `solve` changes nothing, and nor does an unreadable line.
+  that you type plays the rival's turn, and only `undo` and `next` take a hoop out of a hand.
+- Apart from `pass`, `undo` and `next`, no line moves a hoop unless it has a space, a tab or a comma
+  between its letters.
+- A refused move, routine, `pass`, `solve` or `undo` changes nothing, and nor does an unreadable line.
 - "That gift clashes!" comes exactly when some routine could keep all of your hoops up before the
   gift, and none can after it. "No routine scores more" comes exactly when none does.
-- You perform the routine that you last rehearsed. `hint`, `look` and `help` change nothing. After a
-  rehearsal, the reply to a refused routine or an unreadable line ends by naming the one that `go`
-  would perform.
+- You perform the routine that you last rehearsed, and only if no hoop has moved since. `go`, `why`,
+  `hint`, `look` and `help` change nothing, and no line but `quit` ends the game. After a rehearsal,
+  the reply to a refused routine or an unreadable line ends by naming the one that `go` would perform.
+- Every lead that `why` gives is exact: from that point in the draft you can force that much, however
+  the rival drafts and performs, and no more. Putting the lead into words is only tested.
+- `undo` leaves the duel exactly as it was before your latest move or pass, whatever you asked,
+  rehearsed or performed in between.
+- `next` leaves the duel, and replies, exactly as a fresh start on the next seed does.
 - The rival's routine pushes only its own hoops, and no routine scores more with them. The same goes
   for the one that `solve` writes for you. No shorter routine keeps the same hoops up.
 - The star drafts perfectly: on each of its turns, any lead that it could force before its move,
@@ -65,11 +78,14 @@ Here's a whole duel, lost by grabbing the dearest hoops:
 **Checked on every call:** each routine that the computer's search finds is put through the proved
 rule before it's used, and the program would stop at one that failed. The proofs above rely on that
 check wherever they say that a routine exists. Each deal is checked too, for 14 hoops in order of
-applause.
+applause, and each lead in a review for being one that 14 hoops could give.
 
 **Only tested**
 - That the computer always answers. The proofs cover the answers that it gives, and don't rule out a
   crash or an endless search. The searches are run on every set of up to six limits.
+- The better moves that `why` names, how much better they were, and which turn was your costliest.
+  Whole reviews are compared with a model that tries every move.
+- That `why` answers within two seconds. The slowest of 15,000 deals took 0.8 seconds.
 - Dealing, the order of the turns, and how well the rookie and the pro draft.
 - Reading your options, and which command or hoops a line names. Passing each move or routine on to
   its rule, and getting each message to the screen. The proofs stop where it's written.
