@@ -517,8 +517,11 @@ test "after undo, the duel is one in which that move was never made" (
   }
 }
 
+// Each `next` or `why` among these starts a search, so longer lists are slow.
+type Inputs = List<Input> where it.size <= 64
+
 test "whatever came before it, a typo names the routine that go performs, if there is one" (
-  inputs: List<Input>,
+  inputs: Inputs,
   has_stray_hoop: Bool,
 ) {
   var duel = drafted_duel(), standing: Text? = none
