@@ -1,7 +1,11 @@
 # Notes
 
 ## Open questions about the spec
-None.
+- May `short` score a fall that it doesn't show? Its ticket ends the show when both routines have been
+  played once, but a hoop can fall later than that, and rule 5 says that the show I watch is the one
+  that's scored. Rule 5 is kept, so just then, `short` runs on to the last fall. With `--seed 40`,
+  after `c e`, `b n`, `h m` and `bcf`, the routines have 3 and 6 beats, but J and K fall on beat 7 and
+  H on beat 8, so it shows 8 beats.
 
 ## Rules that must always hold
 1. My hoop scores exactly when no gap between its pushes exceeds its limit, including the gap where
@@ -20,7 +24,8 @@ None.
 9. Whenever a refusal names a routine, that's the one that `go` then performs.
 10. Every lead that `why` gives is exact: from there I can force that much, and no more.
 11. After `undo`, the duel goes on exactly as if I had never made that move.
-12. `go` only performs a routine that I rehearsed since my hand last changed.
+12. `go` and `short` only perform a routine that I rehearsed since my hand last changed.
+13. `short` gives the same scores and the same winner as `go`.
 
 ## Other rules
 - The opener takes turns 1, 4 and 5, and the other performer takes 2, 3 and 6. Two hoops are left.
@@ -33,8 +38,12 @@ None.
   out, and that hoop then falls.
 - Once you've rehearsed a routine, your own or `solve`'s, a typo leaves it standing. The refusal of a
   hoop that isn't yours, or of a line that can't be read, is then followed by a line that names it.
-- The show lasts until every hoop has been tried by the gap where its routine repeats. On a
-  terminal it unfolds a line at a time, in at most about 15 seconds.
+- `go`'s show lasts until every hoop has been tried by the gap where its routine repeats.
+- `short`'s show ends when both routines have been played through once, or on the last fall of either
+  performer if that's later. The shorter routine repeats until then. Every line is one that `go`
+  prints, and nothing marks the cut. With no routine rehearsed, it replies as `go` does. No prompt
+  mentions it.
+- On a terminal, any show unfolds a line at a time, in at most about 15 seconds.
 - The board says "about" what share of the beats a hand needs. The number is rounded up, so it's over
   100% exactly when there aren't enough beats. A hand at or under 100% may still have no safe routine.
 - A fallen hoop costs its applause.
@@ -42,7 +51,7 @@ None.
   hoop that they can, then the next dearest, even if another choice has a shorter routine.
 - Equal scores are a tie, and a score can be negative.
 - The same seed, rival and moves give the same duel, whether or not you ask for hints.
-- After a show, everything is as it was just before `go`, including the rehearsed routine.
+- After a show, everything is as it was just before it, including the rehearsed routine.
 - `why` reviews a finished draft, before or after a show, within two seconds. It changes nothing.
 - A lead is your final score less the rival's, if from there on you both draft perfectly and perform
   best-scoring routines, whichever rival you chose and whatever you rehearsed. `why` gives the lead
