@@ -377,7 +377,7 @@ fn Duel.try_routine(edit self, routine: Routine) -> List<Text> {
 
 fn Duel.go(self) -> List<Text> {
   // You perform what you rehearsed, and the rival gets the most that it can from its own hoops.
-  claim before perform(draft, yours, rivals) {
+  claim before perform(draft, yours, rivals, _) {
     draft == @draft
       and @stage == :rehearsed(yours)
       and is_best_act(draft.hand(:rival), rivals)
@@ -389,7 +389,7 @@ fn Duel.go(self) -> List<Text> {
 
   :rehearsed(routine) = @stage else return ["You haven't rehearsed a routine yet.", @prompt()]
   rival_routine = @outlook.best_routine(hand_of(@draft, :rival))
-  lines = perform(@draft, routine, rival_routine) + [@review(routine)]
+  lines = perform(@draft, routine, rival_routine, :full) + [@review(routine)]
   lines + ["To play this deal again: --seed {@seed} --rival {@skill.name}", after_show]
 }
 

@@ -10,6 +10,8 @@ const legend: Str = """
   has left, so a 1 has to be pushed next. X is a fall.
   """
 
+pub type Length = full | short
+
 data Spinner { hoop: Hoop, fell: Size? }
 type Act { routine: read Routine, spinners: List<Spinner> }
 
@@ -17,10 +19,21 @@ fn Act.new(hand: [Hoop], routine: Routine) -> Act {
   Act { routine, spinners: hand.map(hoop => Spinner { hoop, fell: fall_beat(routine, hoop) }) }
 }
 
-// Long enough for every hoop to be tried by the gap where the routine repeats.
-fn Act.length(self) -> Int {
-  @routine.size
-    + (@spinners.map(spinner => spinner.hoop.limit).max() else panic("an act has hoops"))
+fn Act.beats(self, length: Length) -> Int {
+  match length {
+    // Long enough for every hoop to be tried by the gap where the routine repeats.
+    :full => @routine.size
+      + (@spinners.map(spinner => spinner.hoop.limit).max() else panic("an act has hoops"))
+    // Once through, and on to any later fall, since a fall that's scored has to be seen.
+    :short => {
+      var beats: Int = @routine.size
+      for spinner in @spinners {
+        if spinner.fell is some(fell) { beats = max(beats, fell + 1) }
+      }
+
+      beats
+    }
+  }
 }
 
 fn Act.cell(self, spinner: Spinner, beat: Size) -> Text {
@@ -89,7 +102,12 @@ fn announce(verdict: Verdict) -> Text {
 // The lines above the first beat and below the last, which the claims below leave out.
 const lines_around_the_beats = 14
 
-pub fn perform(draft: Draft, your_routine: Routine, rival_routine: Routine) -> List<Text> {
+pub fn perform(
+  draft: Draft,
+  your_routine: Routine,
+  rival_routine: Routine,
+  length: Length,
+) -> List<Text> {
   // The show has a line for every beat up to the last fall, so none is scored unseen.
   claim every hoop in draft.hand(:you) {
     if fall_beat(your_routine, hoop) is some(fell) { fell < result.size - lines_around_the_beats }
@@ -114,7 +132,8 @@ pub fn perform(draft: Draft, your_routine: Routine, rival_routine: Routine) -> L
     columns("hoop", yours.names(), rivals.names()),
     columns("limit", yours.limits(), rivals.limits()),
   ]
-  for beat in 0..max(yours.length(), rivals.length()) { lines.push(beat_line(yours, rivals, beat)) }
+  beats = max(yours.beats(length), rivals.beats(length))
+  for beat in 0..beats { lines.push(beat_line(yours, rivals, beat)) }
 
   verdict = judge(draft, your_routine, rival_routine)
   lines + [

@@ -2,11 +2,11 @@ import random
 import ./draft { Move, Performer }
 import ./fixtures { random_draft, sample_deal }
 
-test "a short show, in full" {
+test "a full show of four hoops, line by line" {
   var draft = Draft.new(sample_deal(), :you)
   draft.play(Move { keep: 0, toss: 3 })
   draft.play(Move { keep: 1, toss: 2 })
-  expect perform(draft, [2, 0, 2], [1, 3])[6..] == [
+  expect perform(draft, [2, 0, 2], [1, 3], :full)[6..] == [
     "         You               |   Rival",
     " hoop    A  C              |   B  D",
     "limit    2  3              |   4  4",
@@ -64,12 +64,12 @@ fn watch(rows: [Text], column: Int, hand: [Hoop], routine: Routine) -> Int {
   total
 }
 
-test "what the audience sees is what's scored" (seed: u32) {
+test "what the audience sees is what's scored" (seed: u32, length: Length) {
   draft = random_draft(seed, :you)
   var rng = random.new(seed)
   yours = random_routine(draft.hand(:you), edit rng)
   rivals = random_routine(draft.hand(:rival), edit rng)
-  lines = perform(draft, yours, rivals)
+  lines = perform(draft, yours, rivals, length)
   rows = lines[9..lines.size - 5]
 
   expect lines[lines.size - 4].ends_with("= {watch(rows, 9, draft.hand(:you), yours)}")
@@ -96,13 +96,14 @@ fn expect_tally(tally: Str, rows: [Text], column: Int, hand: [Hoop]) {
 test "each fall is called out on its beat, and taken off in the tally" (
   seed: u32,
   opener: Performer,
+  length: Length,
 ) {
   draft = random_draft(seed, opener)
   (your_hand, rival_hand) = (draft.hand(:you), draft.hand(:rival))
   var rng = random.new(seed)
   yours = random_routine(your_hand, edit rng)
   rivals = random_routine(rival_hand, edit rng)
-  lines = perform(draft, yours, rivals)
+  lines = perform(draft, yours, rivals, length)
   rows = lines[9..lines.size - 5]
 
   for beat, row in rows {
@@ -113,4 +114,22 @@ test "each fall is called out on its beat, and taken off in the tally" (
 
   expect_tally(lines[lines.size - 4], rows, 9, your_hand)
   expect_tally(lines[lines.size - 3], rows, 31, rival_hand)
+}
+
+test "a short show is the full one, cut once both routines are played and no fall is left" (
+  seed: u32,
+  opener: Performer,
+) {
+  draft = random_draft(seed, opener)
+  var rng = random.new(seed)
+  yours = random_routine(draft.hand(:you), edit rng)
+  rivals = random_routine(draft.hand(:rival), edit rng)
+  full = perform(draft, yours, rivals, :full)
+
+  var rows = copy full[9..full.size - 5]
+  while rows.size > max(yours.size, rivals.size) and not rows[rows.size - 1].contains("X") {
+    _ = rows.pop()
+  }
+
+  expect perform(draft, yours, rivals, :short) == full[..9] + rows + full.last_items(5)
 }
