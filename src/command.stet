@@ -2,7 +2,7 @@
 import ./hoop { HoopId }
 
 // Each word has a letter after N, so none can be mistaken for a row of hoops.
-pub type Word = go | help | hint | look | next | pass | quit | solve | undo | why
+pub type Word = go | help | hint | look | next | pass | quit | short | solve | undo | why
 
 pub type Spacing = apart | together
 pub type Command = blank | word(Word) | hoops(List<HoopId>, Spacing) | unknown

@@ -13,7 +13,7 @@ import ./recap { recap }
 import ./rehearsal { rehearse, spell }
 import ./rival { Skill, choose_move }
 import ./shorten { wastes_no_beats }
-import ./show { perform }
+import ./show { Length, perform }
 import ./spin { Routine, can_stay_up, keeps_up }
 
 const rules: Str = """
@@ -30,6 +30,7 @@ const commands: Str = """
   After the draft
     C H C J    rehearse this routine, as often as you like
     go         perform the routine that you last rehearsed
+    short      perform it in a shorter show
     solve      have the computer write your best routine
     why        review the draft, turn by turn
   At any time
@@ -84,7 +85,7 @@ spec fn is_one_move_on(earlier: Draft, later: Draft) -> Bool {
 spec fn acts_on(duel: Duel, command: Command) -> Bool {
   draft = duel.draft
   match command {
-    :blank | :unknown | :word(:go | :help | :hint | :look | :why) => false
+    :blank | :unknown | :word(:go | :help | :hint | :look | :short | :why) => false
     :word(:pass) => draft.turns_taken == 0
     :word(:next | :quit) => true
     :word(:solve) => draft.is_over()
@@ -169,13 +170,14 @@ pub fn Duel.respond(edit self, line: [u8]) -> List<Text> {
   match parse(line) {
     :blank => [@prompt()]
     :unknown => @refuse_typo("Type hoops by their letters, or type help for the commands.")
-    :word(:go) => @go()
+    :word(:go) => @go(:full)
     :word(:help) => [rules, "", commands, "", @prompt()]
     :word(:hint) => [if @draft.is_over() { @routine_hint() } else { @draft_hint() }]
     :word(:look) => @situation()
     :word(:next) => @next_deal()
     :word(:pass) => @pass()
     :word(:quit) => @quit()
+    :word(:short) => @go(:short)
     :word(:solve) => @solve()
     :word(:undo) => @undo()
     :word(:why) => if @draft.is_over() { recap(@draft, @outlook) } else { [too_early] }
@@ -375,7 +377,7 @@ fn Duel.try_routine(edit self, routine: Routine) -> List<Text> {
   rehearse(@draft.hand(:you), routine) + ["Type go to perform it, or rehearse another."]
 }
 
-fn Duel.go(self) -> List<Text> {
+fn Duel.go(self, length: Length) -> List<Text> {
   // You perform what you rehearsed, and the rival gets the most that it can from its own hoops.
   claim before perform(draft, yours, rivals, _) {
     draft == @draft
@@ -389,7 +391,7 @@ fn Duel.go(self) -> List<Text> {
 
   :rehearsed(routine) = @stage else return ["You haven't rehearsed a routine yet.", @prompt()]
   rival_routine = @outlook.best_routine(hand_of(@draft, :rival))
-  lines = perform(@draft, routine, rival_routine, :full) + [@review(routine)]
+  lines = perform(@draft, routine, rival_routine, length) + [@review(routine)]
   lines + ["To play this deal again: --seed {@seed} --rival {@skill.name}", after_show]
 }
 

@@ -234,7 +234,7 @@ test "the routine that's named after a typo is the latest, whether it's yours or
 test "a line that isn't a routine leaves the rehearsed one in place" {
   var duel = drafted_duel()
   _ = duel.say("b a")
-  _ = duel.say(each("hint", "look", "help", "pass", "why", "", "what?"))
+  _ = duel.say(each("hint", "look", "help", "pass", "short", "why", "", "what?"))
   expect duel.say("go").contains("You perform B A (2 beats).")
 }
 
@@ -414,6 +414,102 @@ test "next forgets the draft and the rehearsed routine" {
   expect duel.say("go").starts_with("You haven't rehearsed a routine yet.")
 }
 
+const short_show_of_deal_7: Str = """
+  You perform A B D (3 beats).
+  Rival performs C F G C K M N (7 beats).
+
+  (A) is a push, and > is the top of a routine. A number is the beats that a hoop
+  has left, so a 1 has to be pushed next. X is a fall.
+
+           You               |   Rival
+   hoop    A  B  D  E  I  L  |   C  F  G  K  M  N
+  limit    3  3  4  5  6  7  |   4  7  9  8  9  8
+      1  >(A) 2  3  4  5  6  | >(C) 6  8  7  8  7
+      2    2 (B) 2  3  4  5  |   3 (F) 7  6  7  6
+      3    1  2 (D) 2  3  4  |   2  6 (G) 5  6  5
+      4  >(A) 1  3  1  2  3  |  (C) 5  8  4  5  4
+      5    2 (B) 2  X  1  2  |   3  4  7 (K) 4  3   You drop E!
+      6    1  2 (D) .  X  1  |   2  3  6  7 (M) 2   You drop I!
+      7  >(A) 1  3  .  .  X  |   1  2  5  6  8 (N)  You drop L!
+
+  You    A +20  B +19  D +17  E -15  I -8   L -3   = 30
+  Rival  C +18  F +13  G +12  K +4   M +2   N +1   = 50
+
+  Your rival wins, 50 to 30.
+  No routine scores more with your hoops.
+  To play this deal again: --seed 7 --rival pro
+  Type why to review the draft, undo to go back, next for a new deal, or quit.
+  """
+
+// Checks that `short` changes nothing, and prints `go`'s show with only this many of its beats.
+fn Duel.check_short(edit self, beats: Int) {
+  before = copy self
+  short = @respond("short")
+  expect self == before
+
+  full = @respond("go")
+  expect short == full[..9 + beats] + full.last_items(8)
+}
+
+test "short plays both routines through once, and go still plays the full show" {
+  var duel = drafted_duel()
+  _ = duel.say("solve")
+  expect duel.say("short") == "\n{short_show_of_deal_7}"
+  expect duel.respond("go").count(line => line.contains(" | ")) == 3 + 16
+  duel.check_short(beats: 7)
+}
+
+test "short lasts as long as the longer routine, whoever's that is" {
+  var duel = duel_after(10, :pro, ["d f", "b g", "h k", "solve"])
+  for _ in 0..2 { duel.check_short(beats: 12) }
+
+  duel = duel_after(4, :pro, ["b l", "d j", "c k"])
+  for routine in ["solve", "b"] {
+    _ = duel.say(routine)
+    duel.check_short(beats: 16)
+  }
+
+  duel = duel_after(40, :pro, ["c e", "b n", "h m", "bcbhjk", "bca"])
+  duel.check_short(beats: 6)
+}
+
+test "short runs on to a later fall, whoever's that is" {
+  // The routines have 3 and 6 beats.
+  var duel = duel_after(40, :pro, ["c e", "b n", "h m", "bcf"])
+  duel.check_short(beats: 8)
+  expect duel.say("short").contains("You drop H!\n\n")
+
+  // These have 8 and 6.
+  duel = duel_after(8, :pro, ["a b", "c f", "g i", "solve"])
+  duel.check_short(beats: 9)
+  expect duel.say("short").contains("Rival drops L!\n\n")
+}
+
+test "with no routine rehearsed since your hand changed, short replies as go does" {
+  lines: List<Str> = each(
+    [],
+    ["a n", "b m", "e k"],
+    ["a n", "b m", "e k", "abd", "undo"],
+    ["a n", "b m", "e k", "abd", "undo", "e k"],
+    ["a n", "b m", "e k", "abd", "undo", "f k"],
+    ["a n", "b m", "e k", "abd", "short", "next"],
+  )
+  var duel = duel_after(7, :pro, lines)
+  reply = duel.say("short")
+  expect reply.starts_with("You haven't rehearsed a routine yet.") and reply == duel.say("go")
+}
+
+test "short is read like any other word, and the prompt still names only go" {
+  var duel = duel_after(7, :pro, ["a n", "b m", "f k", "abf"])
+  for typo in ["shorts", "short go"] {
+    expect duel.respond(typo)
+      == [not_understood, "Type go to perform A B F (3 beats), or rehearse another."]
+  }
+
+  expect duel.say(" SHORT ") == duel.say("short")
+  duel.check_short(beats: 8)
+}
+
 test "help lists every word" {
   var duel = Duel.new(7, :pro)
   page = duel.say("help")
@@ -481,7 +577,7 @@ test "whatever is typed gets an answer, and the duel can still be finished" (
 }
 
 // `advance` makes a legal move, or rehearses a routine once the draft is over.
-type Step = advance(u8, u8) | undo | pass | hint | solve | go
+type Step = advance(u8, u8) | undo | pass | hint | solve | go | short
 
 fn Duel.advancing_line(self, first: u8, second: u8) -> Text {
   var hoops = if @draft.is_over() { @draft.hand(:you) } else { @draft.hoops_in(:rack) }
@@ -504,6 +600,7 @@ test "after undo, the duel is one in which that move was never made" (
       :hint => "hint"
       :solve => "solve"
       :go => "go"
+      :short => "short"
     }
 
     reply = duel.say(line)
@@ -542,7 +639,7 @@ test "whatever came before it, a typo names the routine that go performs, if the
   reply = duel.respond(if has_stray_hoop { "{own}{stray}" } else { "{own}z" })
   if standing is some(routine) {
     expect reply == [refusal, "Type go to perform {routine}, or rehearse another."]
-    expect duel.respond("go").has("You perform {routine}.")
+    for word in ["go", "short"] { expect duel.respond(word).has("You perform {routine}.") }
   } else {
     expect reply == [refusal]
   }

@@ -41,7 +41,7 @@ test "a wrong option is refused" with scenarios {
 test "on a terminal, the show unfolds over time" with scenarios {
   scenarios.run(main, autostart: false, () => {
     game = start_command("--seed 7", has_terminal: true)
-    game.type_text("a n\nb m\ne k\nabd\ngo\nquit\n")
+    game.type_text("a n\nb m\ne k\nabd\n{each("go", "short")}\nquit\n")
     expect becomes_true(1s, () => game.terminal_output().contains("You perform A B D"))
     expect not game.terminal_output().contains("wins")
     expect game.wait_for_exit(20s) == 0
