@@ -13,7 +13,7 @@ import ./recap { recap }
 import ./rehearsal { rehearse, spell }
 import ./rival { Skill, choose_move }
 import ./shorten { wastes_no_beats }
-import ./show { Length, perform }
+import ./show { Length, is_cut_from, perform, short_is_cut_from_full }
 import ./spin { Routine, can_stay_up, keeps_up }
 
 const rules: Str = """
@@ -134,6 +134,8 @@ pub fn Duel.respond(edit self, line: [u8]) -> List<Text> {
     or parse(line) is :word(:pass | :next | :undo)
     or has_letters_apart(line)
 
+  claim if parse(line) == :word(:go) { result == @go(:full) }
+  claim if parse(line) == :word(:short) { result == @go(:short) }
   claim if parse(line) == :word(:why) and @draft.is_over() { result == recap(@draft, @outlook) }
 
   // `undo` goes back to just before your latest move, which is any other change to the draft.
@@ -379,8 +381,9 @@ fn Duel.try_routine(edit self, routine: Routine) -> List<Text> {
 
 fn Duel.go(self, length: Length) -> List<Text> {
   // You perform what you rehearsed, and the rival gets the most that it can from its own hoops.
-  claim before perform(draft, yours, rivals, _) {
+  claim before perform(draft, yours, rivals, shown) {
     draft == @draft
+      and shown == length
       and @stage == :rehearsed(yours)
       and is_best_act(draft.hand(:rival), rivals)
       and wastes_no_beats(draft.hand(:rival), rivals)

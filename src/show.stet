@@ -20,6 +20,15 @@ fn Act.new(hand: [Hoop], routine: Routine) -> Act {
 }
 
 fn Act.beats(self, length: Length) -> Int {
+  claim result >= @routine.size
+  claim if length == :short {
+    (every spinner in @spinners {
+      if spinner.fell is some(fell) { fell < result }
+    }) and (result == @routine.size or any spinner in @spinners { spinner.fell == result - 1 })
+  } else {
+    every spinner in @spinners { @routine.size + spinner.hoop.limit <= result }
+  }
+
   match length {
     // Long enough for every hoop to be tried by the gap where the routine repeats.
     :full => @routine.size
@@ -99,8 +108,33 @@ fn announce(verdict: Verdict) -> Text {
   }
 }
 
-// The lines above the first beat and below the last, which the claims below leave out.
-const lines_around_the_beats = 14
+fn heading(yours: Act, rivals: Act) -> List<Text> {
+  [
+    "",
+    "You perform {spell(yours.routine)}.",
+    "Rival performs {spell(rivals.routine)}.",
+    "",
+    legend,
+    "",
+    columns("", "  You", "  Rival"),
+    columns("hoop", yours.names(), rivals.names()),
+    columns("limit", yours.limits(), rivals.limits()),
+  ]
+}
+
+fn ending(yours: Act, rivals: Act, verdict: Verdict) -> List<Text> {
+  [
+    "",
+    "You    {yours.tally()}= {verdict.your_score}",
+    "Rival  {rivals.tally()}= {verdict.rival_score}",
+    "",
+    announce(verdict),
+  ]
+}
+
+const heading_lines = 9
+const ending_lines = 5
+const lines_around_the_beats = heading_lines + ending_lines
 
 pub fn perform(
   draft: Draft,
@@ -117,30 +151,48 @@ pub fn perform(
     if fall_beat(rival_routine, hoop) is some(fell) { fell < result.size - lines_around_the_beats }
   }
 
+  // Both routines are played through, and a short show only goes on from there to end on a fall.
+  spec shown = result.size - lines_around_the_beats
+  claim shown >= max(your_routine.size, rival_routine.size)
+  claim if length == :short and shown > max(your_routine.size, rival_routine.size) {
+    (any hoop in draft.hand(:you) { fall_beat(your_routine, hoop) == shown - 1 })
+      or (any hoop in draft.hand(:rival) { fall_beat(rival_routine, hoop) == shown - 1 })
+  }
+
   claim result.last() == announce(judge(draft, your_routine, rival_routine))
+
+  // The length decides how many beats there are, and nothing else.
+  spec your_act = Act.new(draft.hand(:you), your_routine)
+  spec rival_act = Act.new(draft.hand(:rival), rival_routine)
+  claim shown == max(your_act.beats(length), rival_act.beats(length))
+  claim result[..heading_lines] == heading(your_act, rival_act)
+  claim every beat in 0..shown {
+    result[heading_lines + beat] == beat_line(your_act, rival_act, beat)
+  }
+
+  claim result[heading_lines + shown..]
+    == ending(your_act, rival_act, judge(draft, your_routine, rival_routine))
 
   yours = Act.new(draft.hand(:you), your_routine)
   rivals = Act.new(draft.hand(:rival), rival_routine)
-  var lines: List<Text> = [
-    "",
-    "You perform {spell(your_routine)}.",
-    "Rival performs {spell(rival_routine)}.",
-    "",
-    legend,
-    "",
-    columns("", "  You", "  Rival"),
-    columns("hoop", yours.names(), rivals.names()),
-    columns("limit", yours.limits(), rivals.limits()),
-  ]
   beats = max(yours.beats(length), rivals.beats(length))
-  for beat in 0..beats { lines.push(beat_line(yours, rivals, beat)) }
+  heading(yours, rivals)
+    + List.filled_by(beats, beat => beat_line(yours, rivals, beat))
+    + ending(yours, rivals, judge(draft, your_routine, rival_routine))
+}
 
-  verdict = judge(draft, your_routine, rival_routine)
-  lines + [
-    "",
-    "You    {yours.tally()}= {verdict.your_score}",
-    "Rival  {rivals.tally()}= {verdict.rival_score}",
-    "",
-    announce(verdict),
-  ]
+// `cut` is `full` less any number of the lines that come just before its last `below`.
+pub spec fn is_cut_from(cut: [Text], full: [Text], below: Int) -> Bool {
+  kept = cut.size - below
+  0 <= below <= cut.size <= full.size
+    and cut[..kept] == full[..kept]
+    and cut[kept..] == full[full.size - below..]
+}
+
+pub proof fn short_is_cut_from_full(draft: Draft, your_routine: Routine, rival_routine: Routine) {
+  claim if perform(draft, your_routine, rival_routine, :short) returns cut {
+    if perform(draft, your_routine, rival_routine, :full) returns full {
+      is_cut_from(cut, full, ending_lines)
+    }
+  }
 }

@@ -1,4 +1,4 @@
-// States a rule that spans several of the player's lines.
+// States rules that span several of the player's lines.
 part of duel
 
 // You make a move or pass, type anything that leaves the draft as it is, and then undo. That gives
@@ -29,4 +29,24 @@ pub fn undo_leaves_no_trace(
 
   _ = duel.respond(undo)
   proof_only(identical(duel, before))
+}
+
+// From the blank line under the last beat, through the scores and the winner, to the last line.
+const lines_below_the_beats = 8
+
+// `short` prints what `go` does, less some of the last beats, so it has the same scores and winner.
+pub fn short_only_leaves_out_beats(take duel: Duel, short: [u8], go: [u8]) -> ProofOnly<Bool> {
+  proved require not duel.is_over() and parse(short) == :word(:short) and parse(go) == :word(:go)
+  claim result
+
+  cut = duel.respond(short)
+  full = duel.respond(go)
+  :rehearsed(routine) = duel.stage else return proof_only(cut == full)
+
+  proof short_is_cut_from_full(
+    duel.draft,
+    routine,
+    duel.outlook.best_routine(hand_of(duel.draft, :rival)),
+  )
+  proof_only(is_cut_from(cut, full, lines_below_the_beats))
 }
