@@ -27,16 +27,19 @@ for seed in 1 2 3; do
 done
 
 # A routine has no length limit. In this one, A falls only where the routine repeats.
-{
-  printf 'a n\nb m\ne k\n'
-  awk 'BEGIN { for (i = 0; i < 100000; i++) printf "ba"; print "bb" }'
-  echo bac
-  echo go
-} | "$PROGRAM" --seed 7 > out
-expect_text 'A (limit 3) falls on beat 200003'
-expect_text 'B A B B (200,002 beats), or rehearse another.'
-grep -q '^200003 .* X .*You drop A!$' out || { echo "the show doesn't reach A's fall"; exit 1; }
-expect_text 'Your rival wins, 50 to -44.'
+for show in go short; do
+  {
+    printf 'a n\nb m\ne k\n'
+    awk 'BEGIN { for (i = 0; i < 100000; i++) printf "ba"; print "bb" }'
+    echo bac
+    echo "$show"
+  } | "$PROGRAM" --seed 7 > out
+  expect_text 'A (limit 3) falls on beat 200003'
+  expect_text 'B A B B (200,002 beats), or rehearse another.'
+  grep -q '^200003 .* X .*You drop A!$' out || { echo "$show doesn't reach A's fall"; exit 1; }
+  expect_text 'Your rival wins, 50 to -44.'
+done
+if grep -q '^200004 ' out; then echo "short goes on after the last fall"; exit 1; fi
 
 # Of 15,000 deals that were timed, this is among the slowest to review. It gets two seconds of
 # processor time, so that a busy machine doesn't count against it.
