@@ -176,9 +176,18 @@ pub fn perform(
   yours = Act.new(draft.hand(:you), your_routine)
   rivals = Act.new(draft.hand(:rival), rival_routine)
   beats = max(yours.beats(length), rivals.beats(length))
-  heading(yours, rivals)
-    + List.filled_by(beats, beat => beat_line(yours, rivals, beat))
-    + ending(yours, rivals, judge(draft, your_routine, rival_routine))
+  var lines = heading(yours, rivals)
+  for beat in 0..beats {
+    invariant lines.size == heading_lines + beat
+      and lines[..heading_lines] == heading(yours, rivals)
+    invariant every done in 0..beat {
+      lines[heading_lines + done] == beat_line(yours, rivals, done)
+    }
+
+    lines.push(beat_line(yours, rivals, beat))
+  }
+
+  lines + ending(yours, rivals, judge(draft, your_routine, rival_routine))
 }
 
 // `cut` is `full` less any number of the lines that come just before its last `below`.
