@@ -19,6 +19,7 @@ you as much, so a gift with the wrong limit can wreck an act.
 | `pass` | let your rival open the draft |
 | `C H C J` | rehearse that routine, after the draft, and see what would fall |
 | `go` | perform the routine that you last rehearsed |
+| `short` | perform it in a shorter show |
 | `hint` | get a suggested move, or after the draft, the score to aim for |
 | `solve` | have the computer write your best routine |
 | `why` | review the finished draft, and see which turn cost you most |
@@ -33,6 +34,9 @@ before still stands, and the game names it.
 The game stays on after a show, so you can perform again, or `undo` and try another move. `why` gives
 your lead after each turn, if from there on you both play perfectly, and a better move wherever
 there was one.
+
+`short` ends the show once both routines have been played through, with the same scores as `go`. If a
+hoop falls later than that, it runs on to the last fall, so you see every fall that's scored.
 
 `--seed N` replays a deal. `--rival` chooses who drafts against you: the `rookie`, the `pro` (the
 default) or the `star`, who drafts perfectly. All three write a best-scoring routine for their hoops.
@@ -53,7 +57,10 @@ Here's a whole duel, lost by grabbing the dearest hoops, and its review:
 - After the draft, a routine is rehearsed exactly when it names only your hoops. Its headline says
   "Safe" exactly when every hoop that you hold stays up.
 - The judge scores both performers by the same count, over every hoop that they hold, and the one with
-  the higher score is announced as the winner. The show is long enough to reach every fall.
+  the higher score is announced as the winner. Any show, full or short, is long enough to reach every
+  fall.
+- `short` prints just what `go` does, less some of the last beats, so its scores and winner are the
+  same. It ends when both routines have been played through, or on the last fall if that's later.
 - Your turn is accepted exactly when the draft is still on, its letters are apart, both hoops are on
   the rack and the tossed one is cheaper. It gives one to each performer and moves no other. No line
   that you type plays the rival's turn, and only `undo` and `next` take a hoop out of a hand.
@@ -62,9 +69,10 @@ Here's a whole duel, lost by grabbing the dearest hoops, and its review:
 - A refused move, routine, `pass`, `solve` or `undo` changes nothing, and nor does an unreadable line.
 - "That gift clashes!" comes exactly when some routine could keep all of your hoops up before the
   gift, and none can after it. "No routine scores more" comes exactly when none does.
-- You perform the routine that you last rehearsed, and only if no hoop has moved since. `go`, `why`,
-  `hint`, `look` and `help` change nothing, and no line but `quit` ends the game. After a rehearsal,
-  the reply to a refused routine or an unreadable line ends by naming the one that `go` would perform.
+- `go` and `short` perform the routine that you last rehearsed, and only if no hoop has moved since.
+  They change nothing, nor do `why`, `hint`, `look` and `help`, and no line but `quit` ends the game.
+  After a rehearsal, the reply to a refused routine or an unreadable line ends by naming the one that
+  `go` would perform.
 - Every lead that `why` gives is exact: from that point in the draft you can force that much, however
   the rival drafts and performs, and no more. Putting the lead into words is only tested.
 - `undo` leaves the duel exactly as it was before your latest move or pass, whatever you asked,
