@@ -50,6 +50,9 @@ Here's a whole duel, lost by grabbing the dearest hoops, and its review:
 
 ## How sure it is
 
+The steps from your typing to the proved rules, and from their answers to the screen, are mostly only
+tested, as listed at the end.
+
 **Proved**, for every deal and for routines of any length
 - A hoop stays up exactly when no gap between its pushes exceeds its limit, including the gap where
   the routine repeats. Such a hoop is never left too long, however often the routine repeats. Any
@@ -59,44 +62,48 @@ Here's a whole duel, lost by grabbing the dearest hoops, and its review:
 - The judge scores both performers by the same count, over every hoop that they hold, and the one with
   the higher score is announced as the winner. Any show, full or short, is long enough to reach every
   fall.
-- `short` prints just what `go` does, less some of the last beats, so its scores and winner are the
-  same. It ends when both routines have been played through, or on the last fall if that's later.
-- Your turn is accepted exactly when the draft is still on, its letters are apart, both hoops are on
-  the rack and the tossed one is cheaper. It gives one to each performer and moves no other. No line
-  that you type plays the rival's turn, and only `undo` and `next` take a hoop out of a hand.
+- `short` prints the same lines as `go`, except that it may leave out the last beats, so its scores
+  and winner are the same. It ends when both routines have been played through, or on the last fall
+  if that's later.
+- Your move is accepted exactly when the draft is still on, you typed its two letters apart, both
+  hoops are on the rack and the tossed one is cheaper. It gives one to each performer and moves no
+  other. You never move for the rival, and only `undo` and `next` take a hoop out of a hand.
 - Apart from `pass`, `undo` and `next`, no line moves a hoop unless it has a space, a tab or a comma
   between its letters.
 - A refused move, routine, `pass`, `solve` or `undo` changes nothing, and nor does an unreadable line.
 - "That gift clashes!" comes exactly when some routine could keep all of your hoops up before the
   gift, and none can after it. "No routine scores more" comes exactly when none does.
 - `go` and `short` perform the routine that you last rehearsed, and only if no hoop has moved since.
-  They change nothing, nor do `why`, `hint`, `look` and `help`, and no line but `quit` ends the game.
-  After a rehearsal, the reply to a refused routine or an unreadable line ends by naming the one that
-  `go` would perform.
+  After a rehearsal, the reply to a refused routine or an unreadable line ends by naming the routine
+  that `go` would perform.
+- `go`, `short`, `why`, `hint`, `look` and `help` change nothing, and no line but `quit` ends the game.
 - Every lead that `why` gives is exact: from that point in the draft you can force that much, however
   the rival drafts and performs, and no more. Putting the lead into words is only tested.
 - `undo` leaves the duel exactly as it was before your latest move or pass, whatever you asked,
   rehearsed or performed in between.
-- `next` leaves the duel, and replies, exactly as a fresh start on the next seed does.
-- The rival's routine pushes only its own hoops, and no routine scores more with them. The same goes
-  for the one that `solve` writes for you. No shorter routine keeps the same hoops up.
+- `next` is exactly a fresh start on the next seed, so nothing carries over. That the game remembers
+  which seed you're on is only tested.
+- A routine that the computer writes, for the rival or for you, pushes only that performer's hoops,
+  and no routine scores more with them. No shorter routine keeps the same hoops up.
 - The star drafts perfectly: on each of its turns, any lead that it could force before its move,
   however you draft and perform, it can still force after it.
 
 **Checked on every call:** each routine that the computer's search finds is put through the proved
-rule before it's used, and the program would stop at one that failed. The proofs above rely on that
-check wherever they say that a routine exists. Each deal is checked too, for 14 hoops in order of
-applause, and each lead in a review for being one that 14 hoops could give.
+rule for falls before it's used, and the program would stop at one that failed. It's this check that
+makes the computer's own routines safe. The program would also stop at a deal that wasn't 14 hoops in
+order of applause, or at a lead too large for 14 hoops to give.
 
 **Only tested**
 - That the computer always answers. The proofs cover the answers that it gives, and don't rule out a
   crash or an endless search. The searches are run on every set of up to six limits.
 - The better moves that `why` names, how much better they were, and which turn was your costliest.
   Whole reviews are compared with a model that tries every move.
-- That `why` answers within two seconds. The slowest of 15,000 deals took 0.8 seconds.
+- That `why` answers within two seconds. The slowest deals found take 0.8 to 1.6 seconds.
 - Dealing, the order of the turns, and how well the rookie and the pro draft.
-- Reading your options, and which command or hoops a line names. Passing each move or routine on to
-  its rule, and getting each message to the screen. The proofs stop where it's written.
+- Reading your options, and which command or hoops a line names.
+- That the game uses the proved rules where it should: that a move or a routine that you type reaches
+  its rule, that typing `solve` gets you the computer's routine, and that each message reaches the
+  screen.
 - The rest of what's printed: the board, the hints, the reasons for a refusal or a fall, routines and
-  scores as they're shown, and the show's rows and pace. A spectator follows whole duels from the
-  printed lines, and the printed show is compared with a separate countdown for each hoop.
+  scores as they're shown, and the show's rows and pace. Tests follow whole duels from the printed
+  lines, and compare the printed show with a separate countdown for each hoop.
