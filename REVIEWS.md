@@ -28,3 +28,33 @@
 **What's called proved.** In a scratch copy, all 147 claims still held with two slips put in: typing
 `solve` rehearsed a one-beat routine, and a duel forgot its seed, so `next` always gave deal 1. The
 real program does neither, and has tests for both. README.md now names them as only tested.
+
+## 2027-01-09, at d239ba2: no bug found
+
+This one looked where the review above didn't. It didn't check again what README.md calls proved.
+
+**Tried**, all through the built program
+- 150 sessions of 80 mixed lines, with 1,414 undos, 589 shows and 89 new deals. Every reply matched a
+  fresh game that was given only the moves and the routine that still stood.
+- 300 duels against builds from before each of the last three tickets. The deals, the rival's moves
+  and the replies differed only as the tickets asked, and the star's opening is no slower.
+- Taking `why`'s advice by `undo`, on 240 deals. It always led to "You drafted perfectly.", and to
+  exactly the starting lead against the star, or at least that against the others. The star never
+  gave anything away.
+- The rivals' strength, in 2,700 duels. Following `hint` and then `solve` won 88% against the rookie,
+  46% against the pro and 14% against the star.
+- `why` on the two slowest known deals, with and without `pass`, in 364 drafts that included every
+  opening move of mine. None took over 0.9 s of processor time.
+- On a terminal: Ctrl-C, Ctrl-S, a resize, and being stopped and resumed in a show; a hangup, arrow
+  keys, and Ctrl-D in mid-line. Also input that's non-blocking, a folder, or without its last newline,
+  and output to a full disk. Memory stayed at 14 MB over 3,000 uses of `next`.
+
+**For the owner to decide.** None of these is a bug.
+1. The open question about `short` comes up often. In 374 of 1,000 duels against the pro, played by
+   `hint` and `solve`, it ran past its ticket's cut to show a late fall, by at most 4 beats.
+2. `why` never blames a `pass`, though the opener could force a win in 210 of 240 deals. With
+   `--seed 7 --rival star`, after `pass`, `c j`, `h k` and `e m`, I lose by 1 and read "You drafted
+   perfectly." Without the pass, I start 1 ahead. The ticket asks for this ("A pass gets no line"),
+   but it also asks to be shown what lost the duel.
+3. On a terminal, a pasted routine of 6,000 beats was rehearsed as its first 4,095. That's the
+   terminal's limit on a line, and the reply does give the length. Through a pipe, there's no limit.
