@@ -363,6 +363,79 @@ test "why holds the rookie to perfect play, and names the earlier of two equal s
   ]
 }
 
+test "why blames a pass that gave away a won duel" {
+  var duel = duel_after(7, :star, ["pass", "c j", "h k", "e m"])
+  expect duel.respond("why") == [
+    "With perfect play, you start 1 behind. Opening was 2 better.",
+    "1. Rival kept G and tossed I: you're 1 behind.",
+    "2. You kept C and tossed J: you're 1 behind.",
+    "3. You kept H and tossed K: you're 1 behind.",
+    "4. Rival kept A and tossed B: you're 1 behind.",
+    "5. Rival kept F and tossed L: you're 1 behind.",
+    "6. You kept E and tossed M: you're 1 behind.",
+    "Your costliest choice was to pass.",
+  ]
+}
+
+test "why blames opening, when a pass was better" {
+  var duel = duel_after(88, :pro, ["e i", "a b", "c h"])
+  expect duel.respond("why") == [
+    "With perfect play, you start 4 behind. Passing was 8 better.",
+    "1. You kept E and tossed I: you're 4 behind.",
+    "2. Rival kept D and tossed N: you're 22 ahead. A B was 26 better.",
+    "3. Rival kept F and tossed G: you're 34 ahead. A B was 12 better.",
+    "4. You kept A and tossed B: you're 34 ahead.",
+    "5. You kept C and tossed H: you're 34 ahead.",
+    "6. Rival kept J and tossed K: you're 34 ahead.",
+    "Your costliest choice was to open.",
+  ]
+}
+
+test "why names a pass ahead of an equally costly turn, and not once it's taken back" {
+  var duel = duel_after(7, :pro, ["pass", "f m", "g i", "a b"])
+  expect duel.respond("why") == [
+    "With perfect play, you start 1 behind. Opening was 2 better.",
+    "1. Rival kept H and tossed J: you're 1 ahead. G I was 2 better.",
+    "2. You kept F and tossed M: you're 1 ahead.",
+    "3. You kept G and tossed I: you're 1 behind. G L was 2 better.",
+    "4. Rival kept C and tossed L: you're level. A B was 1 better.",
+    "5. Rival kept E and tossed N: you're level.",
+    "6. You kept A and tossed B: you're level.",
+    "Your costliest choice was to pass.",
+  ]
+
+  for line in ["undo", "undo", "undo", "undo", "a n", "b m", "e k"] { _ = duel.say(line) }
+  expect duel.say("why") == review_of_deal_7
+}
+
+test "why says that a pass was better, but names a turn that cost more" {
+  var duel = duel_after(84, :pro, ["e n", "h m", "g j"])
+  expect duel.respond("why") == [
+    "With perfect play, you start 1 behind. Passing was 2 better.",
+    "1. You kept E and tossed N: you're 8 behind. B C was 7 better.",
+    "2. Rival kept D and tossed K: you're 6 ahead. B C was 14 better.",
+    "3. Rival kept B and tossed C: you're 6 ahead.",
+    "4. You kept H and tossed M: you're 6 ahead.",
+    "5. You kept G and tossed J: you're 6 ahead.",
+    "6. Rival kept F and tossed L: you're 6 ahead.",
+    "Your costliest turn was turn 1.",
+  ]
+}
+
+test "why doesn't blame a pass that was the better choice" {
+  var duel = duel_after(88, :star, ["pass", "a b", "f h", "d m"])
+  expect duel.respond("why") == [
+    "With perfect play, you start 4 ahead.",
+    "1. Rival kept E and tossed I: you're 4 ahead.",
+    "2. You kept A and tossed B: you're 4 ahead.",
+    "3. You kept F and tossed H: you're 4 ahead.",
+    "4. Rival kept C and tossed L: you're 4 ahead.",
+    "5. Rival kept G and tossed N: you're 4 ahead.",
+    "6. You kept D and tossed M: you're 4 ahead.",
+    "You drafted perfectly.",
+  ]
+}
+
 const nothing_to_undo: Str = "There's nothing to take back."
 
 test "undo takes back your moves one at a time, with the rival's replies, and shows the board" {
