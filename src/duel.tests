@@ -436,6 +436,50 @@ test "why doesn't blame a pass that was the better choice" {
   ]
 }
 
+// Makes the best move on each of your turns, and returns the review.
+fn Duel.review_of_best_moves(edit self) -> List<Text> {
+  while not @draft.is_over() {
+    move = @computer_move(:star)
+    _ = @say("{letter(move.keep)} {letter(move.toss)}")
+  }
+
+  @respond("why")
+}
+
+// Reads the lead in a line of a review.
+fn lead_in(line: Str) -> Int {
+  words = line.words().list()
+  at = words.find_where(word => word is "ahead." | "behind.") else return 0
+  amount = words[at - 1].to_int() else panic("a lead is a number")
+  if words[at] == "ahead." { amount } else { -amount }
+}
+
+test "of opening and passing on one deal, why blames the one that starts lower, by the difference" {
+  set_time_limit(120s)
+
+  // Deal 14 starts level, and on deals 84 and 88 a pass is better.
+  var opened = Duel.new(each(0, 1, 2, 3, 4, 5, 6, 7, 14, 84, 88), :rookie)
+  var passed = copy opened
+  _ = passed.say("pass")
+  (opening, passing) = (opened.review_of_best_moves(), passed.review_of_best_moves())
+
+  for (review, other, choice, better) in [
+    (opening, passing, "open", "Passing"),
+    (passing, opening, "pass", "Opening"),
+  ] {
+    missed = lead_in(other[0]) - lead_in(review[0])
+    if missed > 0 {
+      expect review[0].ends_with(". {better} was {missed} better.")
+      expect review[7] == "Your costliest choice was to {choice}."
+    } else {
+      expect not review[0].contains("better") and review[7] == "You drafted perfectly."
+
+      // A player who's praised has ended with all that either choice could have forced.
+      expect lead_in(review[6]) >= max(lead_in(opening[0]), lead_in(passing[0]))
+    }
+  }
+}
+
 const nothing_to_undo: Str = "There's nothing to take back."
 
 test "undo takes back your moves one at a time, with the rival's replies, and shows the board" {

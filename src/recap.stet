@@ -2,13 +2,25 @@
 import ./draft { Draft, turn_count }
 import ./hoop { letter }
 import ./outlook { Outlook }
-import ./perfect { is_exact_lead }
+import ./perfect { can_force, is_exact_lead }
 import ./rival { Lead, first_move_to, perfect_lead }
 
 // From this point in the draft, you can force this lead, and no more.
 spec fn is_exact(draft: Draft, lead: Int) -> Bool {
   is_exact_lead(draft, draft.places, draft.turns_taken, lead)
 }
+
+// Any lead that you could force from `other`, you can force from `draft`.
+spec fn is_as_good(draft: Draft, other: Draft) -> Bool {
+  every lead: Int {
+    if can_force(other, other.places, other.turns_taken, :you, lead) {
+      can_force(draft, draft.places, draft.turns_taken, :you, lead)
+    }
+  }
+}
+
+// The same deal before turn 1, had you passed and not opened, or opened and not passed.
+spec fn other_start(draft: Draft) -> Draft { Draft.new(draft.hoops, draft.opener.other()) }
 
 fn standing(lead: Lead) -> Text {
   if lead > 0 { "{lead} ahead" } else if lead < 0 { "{-lead} behind" } else { "level" }
@@ -57,12 +69,32 @@ pub fn recap(draft: Draft, outlook: Outlook) -> List<Text> {
   proved require draft.is_over() and outlook.hoops == draft.hoops
   claim result.size == turn_count + 2
 
-  // Each lead that's written is exact, for the draft as it stood at that point.
+  // The first line has your exact lead, and exactly how much higher the other choice starts you.
   claim any lead: Lead {
-    is_exact(draft.rewound_to(0), lead)
-      and result[0] == "With perfect play, you start {standing(lead)}."
+    any other_lead: Lead {
+      is_exact(draft.rewound_to(0), lead)
+        and is_exact(other_start(draft), other_lead)
+        and result[0]
+          == "With perfect play, you start {standing(lead)}."
+            + if other_lead <= lead {
+              ""
+            } else if draft.opener == :you {
+              " Passing was {other_lead - lead} better."
+            } else {
+              " Opening was {other_lead - lead} better."
+            }
+    }
   }
 
+  // You're praised exactly when none of your choices gave anything away.
+  claim (result.last() == "You drafted perfectly.")
+    == (is_as_good(draft.rewound_to(0), other_start(draft)) and every turn in 0..turn_count {
+      if draft.mover_on(turn) == :you {
+        is_as_good(draft.rewound_to(turn + 1), draft.rewound_to(turn))
+      }
+    })
+
+  // Each turn's lead is exact, for the draft as it stood at that point.
   claim every turn in 0..turn_count {
     any lead: Lead {
       is_exact(draft.rewound_to(turn + 1), lead)

@@ -10,13 +10,21 @@ fn in_words(lead: Int) -> Text {
   if lead == 0 { "level" } else { "{lead.abs()} {if lead < 0 { "behind" } else { "ahead" }}" }
 }
 
-// Writes the review by trying every move on every turn, with no pruning.
+// Writes the review by trying both openers, and every move on every turn, with no pruning.
 fn modeled_recap(finished: Draft, outlook: Outlook) -> List<Text> {
   var model = DraftModel.new(outlook), draft = Draft.new(finished.hoops, finished.opener)
-  var lines: List<Text> = [
-    "With perfect play, you start {in_words(modeled_lead(edit model, draft))}.",
-  ]
+  start = modeled_lead(edit model, draft)
+  missed = modeled_lead(edit model, Draft.new(draft.hoops, draft.opener.other())) - start
+  (chosen, other) = if draft.opener == :you { ("open", "Passing") } else { ("pass", "Opening") }
+  var lines: List<Text> = ["With perfect play, you start {in_words(start)}."]
+
+  // The choice to open or pass counts as turn 0.
   var your_slips = List<(Int, Int)>()
+  if missed > 0 {
+    lines[0] += " {other} was {missed} better."
+    your_slips.push((-missed, 0))
+  }
+
   for at, move in finished.moves {
     (name, sign) = if draft.mover() == :you { ("You", 1) } else { ("Rival", -1) }
     var choices = List<(Int, Text)>()
@@ -40,6 +48,7 @@ fn modeled_recap(finished: Draft, outlook: Outlook) -> List<Text> {
   }
 
   (_, turn) = your_slips.min() else return lines + ["You drafted perfectly."]
+  if turn == 0 { return lines + ["Your costliest choice was to {chosen}."] }
   lines + ["Your costliest turn was turn {turn}."]
 }
 
