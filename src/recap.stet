@@ -1,4 +1,4 @@
-// Reviews a finished draft: your lead after each turn, and what each turn gave away.
+// Reviews a finished draft: your lead after each turn, and what each choice gave away.
 import ./draft { Draft, turn_count }
 import ./hoop { letter }
 import ./outlook { Outlook }
@@ -26,10 +26,21 @@ fn standing(lead: Lead) -> Text {
   if lead > 0 { "{lead} ahead" } else if lead < 0 { "{-lead} behind" } else { "level" }
 }
 
+// What opening or passing cost you. With the other choice, you and the rival change places, so this
+// lead would be the rival's. That saves a second search of the whole draft, which is the slow part.
+fn given_away_at_start(lead: Lead) -> Int { max(-lead - lead, 0) }
+
 // What the turn cost its own performer. `leads` has your lead before each turn, and after the last.
 fn given_away(draft: Draft, leads: [Lead], turn: Int) -> Int {
   your_loss = leads[turn] - leads[turn + 1]
   if draft.mover_on(turn) == :you { your_loss } else { -your_loss }
+}
+
+fn start_line(draft: Draft, lead: Lead) -> Text {
+  loss = given_away_at_start(lead)
+  other_choice = if draft.opener == :you { "Passing" } else { "Opening" }
+  "With perfect play, you start {standing(lead)}."
+    + if loss > 0 { " {other_choice} was {loss} better." } else { "" }
 }
 
 fn turn_line(draft: Draft, turn: Int, lead: Lead) -> Text {
@@ -52,7 +63,7 @@ fn advice(draft: Draft, outlook: Outlook, leads: [Lead], turn: Int) -> Text {
 }
 
 fn conclusion(draft: Draft, leads: [Lead]) -> Text {
-  var costliest: Int? = none, most = 0
+  var costliest: Int? = none, most = given_away_at_start(leads[0])
   for turn in 0..turn_count {
     loss = given_away(draft, leads, turn)
     if draft.mover_on(turn) == :you and loss > most {
@@ -61,8 +72,9 @@ fn conclusion(draft: Draft, leads: [Lead]) -> Text {
     }
   }
 
-  turn = costliest else return "You drafted perfectly."
-  "Your costliest turn was turn {turn + 1}."
+  if costliest is some(turn) { return "Your costliest turn was turn {turn + 1}." }
+  if most == 0 { return "You drafted perfectly." }
+  "Your costliest choice was to {if draft.opener == :you { "open" } else { "pass" }}."
 }
 
 pub fn recap(draft: Draft, outlook: Outlook) -> List<Text> {
@@ -103,7 +115,7 @@ pub fn recap(draft: Draft, outlook: Outlook) -> List<Text> {
   }
 
   leads = List.filled_by(turn_count + 1, turns => perfect_lead(draft.rewound_to(turns), outlook))
-  var lines: List<Text> = ["With perfect play, you start {standing(leads[0])}."]
+  var lines: List<Text> = [start_line(draft, leads[0])]
   for turn in 0..turn_count {
     lines.push(turn_line(draft, turn, leads[turn + 1]) + advice(draft, outlook, leads, turn))
   }

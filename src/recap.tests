@@ -69,3 +69,12 @@ test "the costliest turn is yours, and the earliest of those that gave away most
   expect conclusion(random_draft(0, :rival), [0, 9, 8, 8, 8, 8, 6])
     == "Your costliest turn was turn 6."
 }
+
+test "opening or passing is the costliest choice, unless a turn of yours gave away more" {
+  // Starting 2 behind, and not 2 ahead, gives away 4.
+  (opened, passed) = (random_draft(0, :you), random_draft(0, :rival))
+  expect conclusion(opened, [-2, -6, 9, 9, 5, 1, 1]) == "Your costliest choice was to open."
+  expect conclusion(opened, [-2, -6, 9, 9, 5, 0, 0]) == "Your costliest turn was turn 5."
+  expect conclusion(passed, [-2, 9, 5, 1, 1, 1, -3]) == "Your costliest choice was to pass."
+  expect conclusion(passed, [-2, 9, 4, 1, 1, 1, -3]) == "Your costliest turn was turn 2."
+}
