@@ -1,9 +1,13 @@
 // Reviews a finished draft: your lead after each turn, and what each choice gave away.
-import ./draft { Draft, turn_count }
-import ./hoop { letter }
+part proofs/recap
+
+import ./draft { Draft, Move, Performer, Place, turn_count }
+import ./hoop { Hoop, HoopId, hoop_count, letter }
+import ./judge { earnings, is_unbeatable }
 import ./outlook { Outlook }
-import ./perfect { can_force, is_exact_lead }
+import ./perfect { can_force, held_by, is_exact_lead, is_legal, played, two_goals_settle_the_lead }
 import ./rival { Lead, first_move_to, perfect_lead }
+import ./spin { Routine }
 
 // From this point in the draft, you can force this lead, and no more.
 spec fn is_exact(draft: Draft, lead: Int) -> Bool {
@@ -63,6 +67,11 @@ fn advice(draft: Draft, outlook: Outlook, leads: [Lead], turn: Int) -> Text {
 }
 
 fn conclusion(draft: Draft, leads: [Lead]) -> Text {
+  claim (result == "You drafted perfectly.")
+    == (leads[0] >= 0 and every turn in 0..turn_count {
+      if draft.mover_on(turn) == :you { leads[turn + 1] >= leads[turn] }
+    })
+
   var costliest: Int? = none, most = given_away_at_start(leads[0])
   for turn in 0..turn_count {
     loss = given_away(draft, leads, turn)
@@ -115,6 +124,20 @@ pub fn recap(draft: Draft, outlook: Outlook) -> List<Text> {
   }
 
   leads = List.filled_by(turn_count + 1, turns => perfect_lead(draft.rewound_to(turns), outlook))
+  proof other_start_negates_the_lead(draft.rewound_to(0), leads[0])
+  proof exact_leads_compare(draft.rewound_to(0), leads[0], other_start(draft), -leads[0])
+  prove every turn in 0..turn_count {
+    is_as_good(draft.rewound_to(turn + 1), draft.rewound_to(turn))
+      == (leads[turn + 1] >= leads[turn])
+  } by {
+    exact_leads_compare(
+      draft.rewound_to(turn + 1),
+      leads[turn + 1],
+      draft.rewound_to(turn),
+      leads[turn],
+    )
+  }
+
   var lines: List<Text> = [start_line(draft, leads[0])]
   for turn in 0..turn_count {
     lines.push(turn_line(draft, turn, leads[turn + 1]) + advice(draft, outlook, leads, turn))
