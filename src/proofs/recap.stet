@@ -34,8 +34,6 @@ proof fn best_routine_exists(hand: [Hoop], score: Int) {
   decreases hand.sum(hoop => hoop.applause) - score
   claim any routine: Routine { is_unbeatable(hand, earnings(hand, routine)) }
 
-  prove every routine: Routine { earnings(hand, routine) <= hand.sum(hoop => hoop.applause) }
-
   if not is_unbeatable(hand, score) { best_routine_exists(hand, score + 1) }
 }
 
@@ -57,7 +55,6 @@ proof fn changing_places(
 
   if 0 <= turn < turn_count {
     mover = draft.mover_on(turn)
-    prove other.mover_on(turn) == mover.other()
     prove every move: Move {
       is_legal(draft, places, move) == is_legal(other, swapped, move)
     }
@@ -77,11 +74,9 @@ proof fn changing_places(
     }
   } else {
     yours = held_by(draft, places, :you)
-    rivals = held_by(draft, places, :rival)
     hands_are_swapped(draft, places, other, swapped, :you)
     hands_are_swapped(draft, places, other, swapped, :rival)
     best_routine_exists(yours, earnings(yours, [0]))
-    best_routine_exists(rivals, earnings(rivals, [0]))
   }
 }
 
@@ -98,6 +93,4 @@ proof fn other_start_negates_the_lead(start: Draft, lead: Lead) {
 proof fn exact_leads_compare(draft: Draft, lead: Lead, other: Draft, other_lead: Lead) {
   require is_exact(draft, lead), is_exact(other, other_lead)
   claim is_as_good(draft, other) == (lead >= other_lead)
-
-  prove can_force(other, other.places, other.turns_taken, :you, other_lead)
 }
