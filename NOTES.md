@@ -1,11 +1,7 @@
 # Notes
 
 ## Open questions about the spec
-- May `short` score a fall that it doesn't show? Its ticket ends the show when both routines have been
-  played once, but a hoop can fall later than that, and rule 5 says that the show I watch is the one
-  that's scored. Rule 5 is kept, so just then, `short` runs on to the last fall. With `--seed 40`,
-  after `c e`, `b n`, `h m` and `bcf`, the routines have 3 and 6 beats, but J and K fall on beat 7 and
-  H on beat 8, so it shows 8 beats.
+None.
 
 ## Rules that must always hold
 1. My hoop scores exactly when no gap between its pushes exceeds its limit, including the gap where
@@ -26,6 +22,7 @@
 11. After `undo`, the duel goes on exactly as if I had never made that move.
 12. `go` and `short` only perform a routine that I rehearsed since my hand last changed.
 13. `short` gives the same scores and the same winner as `go`.
+14. A fall is never scored unseen, so `short` runs on to the last fall.
 
 ## Other rules
 - The opener takes turns 1, 4 and 5, and the other performer takes 2, 3 and 6. Two hoops are left.

@@ -600,6 +600,16 @@ test "short runs on to a later fall, whoever's that is" {
   duel = duel_after(8, :pro, ["a b", "c f", "g i", "solve"])
   duel.check_short(beats: 9)
   expect duel.say("short").contains("Rival drops L!\n\n")
+
+  // These have 2 and 6.
+  duel = duel_after(370, :pro, ["a b", "c e", "g h", "ac"])
+  duel.check_short(beats: 9)
+  expect duel.say("short").contains("You drop N!\n\n")
+
+  // These have 8 and 7, and D only falls where its routine repeats.
+  duel = duel_after(7, :pro, ["a n", "b m", "e k", "abdabdbb"])
+  duel.check_short(beats: 10)
+  expect duel.say("short").contains("You drop D!\n\n")
 }
 
 test "with no routine rehearsed since your hand changed, short replies as go does" {
