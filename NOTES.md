@@ -23,6 +23,10 @@ None.
 12. `go` and `short` only perform a routine that I rehearsed since my hand last changed.
 13. `short` gives the same scores and the same winner as `go`.
 14. A fall is never scored unseen, so `short` runs on to the last fall.
+15. `why` says "You drafted perfectly." exactly when none of my choices gave anything away, counting
+    whether I opened or passed.
+16. When `why` says that opening or passing was N better, making that choice on the same deal starts
+    me exactly N higher.
 
 ## Other rules
 - The opener takes turns 1, 4 and 5, and the other performer takes 2, 3 and 6. Two hoops are left.
@@ -53,9 +57,13 @@ None.
 - A lead is your final score less the rival's, if from there on you both draft perfectly and perform
   best-scoring routines, whichever rival you chose and whatever you rehearsed. `why` gives the lead
   before turn 1, with whoever really opened, and after each turn. A pass gets no line.
+- Opening or passing is a choice of yours, made before turn 1. It gives away the starting lead that
+  the other choice gives, less the one that you got. If that's more than zero, `why`'s first line adds
+  "Opening was N better." or "Passing was N better." Turn 1 is compared only with other moves.
 - For a turn that gave something away, `why` names its performer's best move and the difference. Among
-  equal moves, that's the earliest letter to keep, then the earliest to toss. It ends with your turn
-  that gave away most, the earliest if equal, or says that you drafted perfectly.
+  equal moves, that's the earliest letter to keep, then the earliest to toss.
+- `why` ends with whichever gave away most, of your choice to open or pass and your three turns, or
+  says that you drafted perfectly. The earliest wins a tie, so that choice goes ahead of any turn.
 - `undo` takes back your latest move or your pass, with the rival's turns since, and forgets your
   rehearsed routine. It works at any time, and can be repeated back to the start of the deal.
 - `next`, at any time, is a fresh start on the seed that's one higher, against the same rival. After

@@ -22,7 +22,7 @@ you as much, so a gift with the wrong limit can wreck an act.
 | `short` | perform it in a shorter show |
 | `hint` | get a suggested move, or after the draft, the score to aim for |
 | `solve` | have the computer write your best routine |
-| `why` | review the finished draft, and see which turn cost you most |
+| `why` | review the finished draft, and see which choice cost you most |
 | `undo` | take back your latest move or pass, and the rival's turns since |
 | `next` | start the deal whose seed is one higher |
 | `look`, `help`, `quit` | see the hoops, see the rules, or leave |
@@ -33,7 +33,7 @@ before still stands, and the game names it.
 
 The game stays on after a show, so you can perform again, or `undo` and try another move. `why` gives
 your lead after each turn, if from there on you both play perfectly, and a better move wherever
-there was one.
+there was one. Opening or passing counts as a choice too, and `why` says if the other was better.
 
 `short` ends the show once both routines have been played through, with the same scores as `go`. If a
 hoop falls later than that, it runs on to the last fall, so you see every fall that's scored.
@@ -79,6 +79,10 @@ tested, as listed at the end.
 - `go`, `short`, `why`, `hint`, `look` and `help` change nothing, and no line but `quit` ends the game.
 - Every lead that `why` gives is exact: from that point in the draft you can force that much, however
   the rival drafts and performs, and no more. Putting the lead into words is only tested.
+- `why` says that opening or passing was N better exactly when that choice, on the same deal, starts
+  you higher, and N is exactly how much higher.
+- `why` says "You drafted perfectly." exactly when neither your choice to open or pass nor any of your
+  turns lowered the lead that you could force.
 - `undo` leaves the duel exactly as it was before your latest move or pass, whatever you asked,
   rehearsed or performed in between.
 - `next` is exactly a fresh start on the next seed, so nothing carries over. That the game remembers
@@ -96,10 +100,11 @@ order of applause, or at a lead too large for 14 hoops to give.
 **Only tested**
 - That the computer always answers. The proofs cover the answers that it gives, and don't rule out a
   crash or an endless search. The searches are run on every set of up to six limits.
-- The better moves that `why` names, how much better they were, and which turn was your costliest.
-  Whole reviews are compared with a model that tries every move.
-- That `why` answers within two seconds. The slowest deals found take 0.8 to 1.6 seconds.
-- Dealing, the order of the turns, and how well the rookie and the pro draft.
+- The better moves that `why` names, how much better they were, and which choice was your costliest.
+  Whole reviews are compared with a model that tries both openers and every move.
+- That `why` answers within two seconds. The slowest deals found take 0.8 to 1.7 seconds.
+- Dealing, the order of the turns, that `pass` lets the rival open, and how well the rookie and the
+  pro draft.
 - Reading your options, and which command or hoops a line names.
 - That the game uses the proved rules where it should: that a move or a routine that you type reaches
   its rule, that typing `solve` gets you the computer's routine, and that each message reaches the
