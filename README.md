@@ -31,6 +31,9 @@ A move needs a space, a tab or a comma between its two letters, so a stray `hi` 
 turn. A routine's letters may run together. If you mistype one, the routine that you rehearsed
 before still stands, and the game names it.
 
+A terminal limits a line to 4,095 characters, counting spaces, so a longer routine is cut there before
+the game sees it. The rehearsal says how many beats it got. Piped input has no limit.
+
 The game stays on after a show, so you can perform again, or `undo` and try another move. `why` gives
 your lead after each turn, if from there on you both play perfectly, and a better move wherever
 there was one. Opening or passing counts as a choice too, and `why` says if the other was better.
