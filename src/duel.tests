@@ -255,6 +255,53 @@ test "the draft's hint is the pro's, whoever you face" {
   expect duel.say("hint") == against_pro.say("hint")
 }
 
+test "the draft's hint follows the draft, through a move, a pass and an undo" {
+  opening_hint = "A pro would keep H (applause 11, limit 9) and toss J."
+  var duel = Duel.new(7, :pro)
+  expect duel.say("hint") == opening_hint
+  _ = duel.say("a n")
+  expect duel.say("hint") == "A pro would keep H (applause 11, limit 9) and toss M."
+
+  duel = duel_after(7, :star, ["pass"])
+  expect duel.say("hint") == "A pro would keep F (applause 13, limit 7) and toss M."
+  _ = duel.say("undo")
+  expect duel.say("hint") == opening_hint
+}
+
+test "equal scores are a tie" {
+  var duel = duel_after(7, :pro, ["h j", "c l", "e n"])
+  expect duel.say("hint")
+    == "The best that you can score is 53: give up I, M, in a routine of 8 beats."
+  _ = duel.say("solve")
+  expect duel.respond("go").last_items(8) == [
+    "",
+    "You    B +19  C +18  E +15  H +11  I -8   M -2   = 53",
+    "Rival  A +20  F +13  G +12  J +6   L +3   N -1   = 53",
+    "",
+    "It's a tie at 53. You share the bow.",
+    "No routine scores more with your hoops.",
+    "To play this deal again: --seed 7 --rival pro",
+    "Type why to review the draft, undo to go back, next for a new deal, or quit.",
+  ]
+}
+
+test "a late first push drops a hoop from a hand that can all stay up, and solve keeps it up" {
+  var duel = duel_after(-22, :pro, ["c n", "f l", "b i"])
+  expect duel.say("hint")
+    == "The best that you can score is 63: keep every hoop up, in a routine of 7 beats."
+  expect duel.respond("mkjfcb") == [
+    "Rehearsing M K J F C B (6 beats).",
+    "Not every hoop stays up. This would score 27.",
+    "  B (limit 4) falls on beat 4: its first push comes too late.",
+    "Type go to perform it, or rehearse another.",
+  ]
+  expect duel.respond("solve") == [
+    "Rehearsing B C F B J K M (7 beats).",
+    "Safe: every hoop stays up. This would score 63.",
+    "Type go to perform it, or rehearse another.",
+  ]
+}
+
 test "a show ends with how to play the same duel again, and what you can do now" {
   var duel = Duel.new(-12, :rookie)
   while not duel.draft.is_over() {
@@ -601,6 +648,12 @@ test "short runs on to a later fall, whoever's that is" {
   duel.check_short(beats: 9)
   expect duel.say("short").contains("Rival drops L!\n\n")
 
+  // These have 7 and 6, and the late fall decides the duel.
+  duel = duel_after(-22, :pro, ["c n", "f l", "b i", "solve"])
+  duel.check_short(beats: 9)
+  expect duel.say("short").contains("Rival drops N!\n\n")
+  expect duel.respond("short").has("You win, 63 to 62. Take a bow!")
+
   // These have 2 and 6.
   duel = duel_after(370, :pro, ["a b", "c e", "g h", "ac"])
   duel.check_short(beats: 9)
@@ -635,6 +688,95 @@ test "short is read like any other word, and the prompt still names only go" {
 
   expect duel.say(" SHORT ") == duel.say("short")
   duel.check_short(beats: 8)
+}
+
+const help_page: Str = """
+  Each hoop has its applause, and a limit: the most beats from one push to the
+  next. On your turn, keep one hoop and toss a cheaper one to your rival. When
+  you each hold six, write a routine that repeats, with one push on each beat.
+  A hoop that stays up earns its applause. One that falls costs you as much.
+
+  In the draft
+    C H        keep hoop C, and toss hoop H
+    pass       let your rival open the draft
+  After the draft
+    C H C J    rehearse this routine, as often as you like
+    go         perform the routine that you last rehearsed
+    short      perform it in a shorter show
+    solve      have the computer write your best routine
+    why        review the draft, turn by turn
+  At any time
+    hint       ask for a nudge
+    look       see the hoops again
+    undo       take back your latest move
+    next       start the next deal
+    help       see this page
+    quit       leave the ring
+  """
+
+const first_board_of_deal_7: Str = """
+  The rack       A   B   C   D   E   F   G   H   I   J   K   L   M   N
+    applause    20  19  18  17  15  13  12  11   8   6   4   3   2   1
+    limit        3   3   4   4   5   7   9   9   6   6   8   7   9   8
+  """
+
+const middle_board_of_deal_7: Str = """
+  The rack       B   E   F   H   I   J   K   M
+    applause    19  15  13  11   8   6   4   2
+    limit        3   5   7   9   6   6   8   9
+
+  Rival's        C   G   N    need about 49% of the beats
+    applause    18  12   1
+    limit        4   9   8
+
+  Your hoops     A   D   L    need about 73% of the beats
+    applause    20  17   3
+    limit        3   4   7
+  """
+
+const last_board_of_deal_7: Str = """
+  Rival's        C   F   G   K   M   N    need about 87% of the beats
+    applause    18  13  12   4   2   1
+    limit        4   7   9   8   9   8
+
+  Your hoops     A   B   D   E   I   L    need about 143% of the beats
+    applause    20  19  17  15   8   3
+    limit        3   3   4   5   6   7
+  """
+
+// A blank line gets just the prompt, which `look` and `help` end with too.
+fn Duel.check_prompt(edit self, hoops: Str, prompt: [Str]) {
+  asked = prompt.join("\n")
+  expect @say("") == asked
+  expect @say("look") == "\n{hoops}\n\n{asked}"
+  expect @say("help") == "{help_page}\n\n{asked}"
+}
+
+test "in the draft, the prompt gives the turns to come and a move to try" {
+  var duel = Duel.new(7, :pro)
+  duel.check_prompt(first_board_of_deal_7, [
+    "Your turn (then: rival, rival, you, you, rival).",
+    "Type a hoop to keep and a cheaper one to toss, such as A N.",
+  ])
+
+  _ = duel.say("a n")
+  duel.check_prompt(middle_board_of_deal_7, [
+    "Your turn (then: you, rival).",
+    "Type a hoop to keep and a cheaper one to toss, such as B M.",
+  ])
+}
+
+test "after the draft, the prompt asks for a routine, and then names the one that's rehearsed" {
+  var duel = drafted_duel()
+  duel.check_prompt(last_board_of_deal_7, [
+    "Write a routine of any length, with a hoop for each beat, such as A B D E I L.",
+    "You'll see it rehearsed before you perform. For help, type hint or solve.",
+  ])
+
+  _ = duel.say("abd")
+  duel.check_prompt(last_board_of_deal_7, [
+    "Type go to perform A B D (3 beats), or rehearse another.",
+  ])
 }
 
 test "help lists every word" {

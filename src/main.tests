@@ -32,9 +32,23 @@ test "next prints what a fresh start on the next seed does, and after the larges
   })
 }
 
-test "a wrong option is refused" with scenarios {
+test "a seed may be negative" with scenarios {
   scenarios.run(main, autostart: false, () => {
-    expect run_command(each("--rival clown", "--seed x")).exit_code == 2
+    run = run_command("--seed -22", input: "")
+    expect run.exit_code == 0
+    expect run.stdout.starts_with("KEEP EVERY HOOP UP: deal -22, against the pro\n")
+  })
+}
+
+test "a wrong option is refused, with the reason" with scenarios {
+  scenarios.run(main, autostart: false, () => {
+    (options, reason) = each(
+      ("--seed 7 --rival clown", "rookie"),
+      ("--seed 9223372036854775808", "range"),
+      ("--seed x", "--seed"),
+    )
+    run = run_command(options, input: "a n\n")
+    expect run.exit_code == 2 and run.stdout == "" and run.stderr.contains(reason)
   })
 }
 
