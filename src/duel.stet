@@ -7,16 +7,16 @@ import ./command { Command, Spacing, has_letters_apart, parse }
 import ./draft { Draft, Move, Refusal, turn_count }
 import ./hoop { HoopId, deal, hoop_count, letter }
 import ./judge { earnings, is_best_act, is_unbeatable, score }
-import ./outlook { HoopSet, Outlook, hand_of }
+import ./outlook { HoopSet, Outlook, hand_set }
 import ./perfect { gives_nothing_away, is_legal, played }
-import ./recap { recap }
 import ./rehearsal { rehearse, spell }
+import ./review { review }
 import ./rival { Skill, choose_move }
 import ./shorten { wastes_no_beats }
 import ./show { Length, is_cut_from, perform, short_is_cut_from_full }
 import ./spin { Routine, can_stay_up, keeps_up }
 
-const rules: Str = """
+const how_to_play: Str = """
   Each hoop has its applause, and a limit: the most beats from one push to the
   next. On your turn, keep one hoop and toss a cheaper one to your rival. When
   you each hold six, write a routine that repeats, with one push on each beat.
@@ -49,7 +49,7 @@ const too_early: Str = "Finish the draft first, or type hint."
 const after_show: Str =
   "Type why to review the draft, undo to go back, next for a new deal, or quit."
 
-type Stage = preparing | rehearsed(Routine) | over
+type Stage = preparing | rehearsed(Routine) | left
 
 pub type Duel { seed: Int, skill: Skill, draft: Draft, outlook: Outlook, stage: Stage = :preparing }
   claim @outlook.hoops == @draft.hoops
@@ -105,15 +105,15 @@ pub fn Duel.new(seed: Int, skill: Skill) -> Duel {
   Duel { seed, skill, draft: Draft.new(hoops, :you), outlook: Outlook.new(hoops) }
 }
 
-pub fn Duel.is_over(self) -> Bool { @stage == :over }
+pub fn Duel.has_left(self) -> Bool { @stage == :left }
 
 pub fn Duel.opening(self) -> List<Text> {
   title = "KEEP EVERY HOOP UP: deal {@seed}, against the {@skill.name}"
-  [title, "", rules, "Type hint if you're stuck, or help for the commands."] + @situation()
+  [title, "", how_to_play, "Type hint if you're stuck, or help for the commands."] + @situation()
 }
 
 pub fn Duel.respond(edit self, line: [u8]) -> List<Text> {
-  require not @is_over()
+  require not @has_left()
   claim if awaits_you(old @draft) { awaits_you(@draft) }
   claim keeps_hands(old @draft, @draft) or parse(line) is :word(:next | :undo)
   claim @skill == old @skill
@@ -122,11 +122,11 @@ pub fn Duel.respond(edit self, line: [u8]) -> List<Text> {
   claim acts_on(old self, parse(line)) or identical(self, old self)
 
   // Only `quit` leaves.
-  claim @is_over() == (parse(line) == :word(:quit))
+  claim @has_left() == (parse(line) == :word(:quit))
 
   // Only a routine or `solve` replaces the one that you rehearsed. `next` and `undo` forget it.
   claim if parse(line) is not :hoops(_, _) | :word(:solve | :next | :undo) {
-    @is_over() or @stage == old @stage
+    @has_left() or @stage == old @stage
   }
 
   // Apart from these three words, no hoop moves until you type letters apart.
@@ -134,9 +134,9 @@ pub fn Duel.respond(edit self, line: [u8]) -> List<Text> {
     or parse(line) is :word(:pass | :next | :undo)
     or has_letters_apart(line)
 
-  claim if parse(line) == :word(:go) { result == @go(:full) }
-  claim if parse(line) == :word(:short) { result == @go(:short) }
-  claim if parse(line) == :word(:why) and @draft.is_over() { result == recap(@draft, @outlook) }
+  claim if parse(line) == :word(:go) { result == @put_on_show(:full) }
+  claim if parse(line) == :word(:short) { result == @put_on_show(:short) }
+  claim if parse(line) == :word(:why) and @draft.is_over() { result == review(@draft, @outlook) }
 
   // `undo` goes back to just before your latest move, which is any other change to the draft.
   claim if parse(line) == :word(:undo) {
@@ -172,17 +172,17 @@ pub fn Duel.respond(edit self, line: [u8]) -> List<Text> {
   match parse(line) {
     :blank => [@prompt()]
     :unknown => @refuse_typo("Type hoops by their letters, or type help for the commands.")
-    :word(:go) => @go(:full)
-    :word(:help) => [rules, "", commands, "", @prompt()]
+    :word(:go) => @put_on_show(:full)
+    :word(:help) => [how_to_play, "", commands, "", @prompt()]
     :word(:hint) => [if @draft.is_over() { @routine_hint() } else { @draft_hint() }]
     :word(:look) => @situation()
     :word(:next) => @next_deal()
     :word(:pass) => @pass()
     :word(:quit) => @quit()
-    :word(:short) => @go(:short)
+    :word(:short) => @put_on_show(:short)
     :word(:solve) => @solve()
     :word(:undo) => @undo()
-    :word(:why) => if @draft.is_over() { recap(@draft, @outlook) } else { [too_early] }
+    :word(:why) => if @draft.is_over() { review(@draft, @outlook) } else { [too_early] }
     :hoops(ids, spacing) => if @draft.is_over() {
       @try_routine(ids)
     } else {
@@ -195,7 +195,7 @@ pub fn Duel.respond(edit self, line: [u8]) -> List<Text> {
 pub fn is_show(reply: [Text]) -> Bool { reply.last() == after_show }
 
 pub fn Duel.quit(edit self) -> List<Text> {
-  @stage = :over
+  @stage = :left
   ["You leave the ring."]
 }
 
@@ -330,12 +330,12 @@ fn Duel.computer_move(self, skill: Skill) -> Move {
   choose_move(@draft, @outlook, skill, edit rng)
 }
 
-fn Duel.your_hand(self) -> HoopSet { hand_of(@draft, :you) }
+fn Duel.your_hand_set(self) -> HoopSet { hand_set(@draft, :you) }
 
 fn Duel.your_hoops_fit(self) -> Bool {
   claim result == can_stay_up(@draft.hand(:you))
 
-  @outlook.sacrifices(@your_hand()).is_empty()
+  @outlook.sacrifices(@your_hand_set()).is_empty()
 }
 
 fn Duel.rival_turn(edit self) -> List<Text> {
@@ -379,7 +379,7 @@ fn Duel.try_routine(edit self, routine: Routine) -> List<Text> {
   rehearse(@draft.hand(:you), routine) + ["Type go to perform it, or rehearse another."]
 }
 
-fn Duel.go(self, length: Length) -> List<Text> {
+fn Duel.put_on_show(self, length: Length) -> List<Text> {
   // You perform what you rehearsed, and the rival gets the most that it can from its own hoops.
   claim before perform(draft, yours, rivals, shown) {
     draft == @draft
@@ -389,23 +389,24 @@ fn Duel.go(self, length: Length) -> List<Text> {
       and wastes_no_beats(draft.hand(:rival), rivals)
   }
 
-  claim before Duel.review(_, performed) { @stage == :rehearsed(performed) }
+  claim before Duel.remark(_, performed) { @stage == :rehearsed(performed) }
   claim (perform called) == (@stage is :rehearsed(_))
 
   :rehearsed(routine) = @stage else return ["You haven't rehearsed a routine yet.", @prompt()]
-  rival_routine = @outlook.best_routine(hand_of(@draft, :rival))
-  lines = perform(@draft, routine, rival_routine, length) + [@review(routine)]
+  rival_routine = @outlook.best_routine(hand_set(@draft, :rival))
+  lines = perform(@draft, routine, rival_routine, length) + [@remark(routine)]
   lines + ["To play this deal again: --seed {@seed} --rival {@skill.name}", after_show]
 }
 
-fn Duel.review(self, performed: Routine) -> Text {
+// What's said of your act, after the verdict.
+fn Duel.remark(self, performed: Routine) -> Text {
   claim (result == praise)
     == is_unbeatable(@draft.hand(:you), earnings(@draft.hand(:you), performed))
 
-  best = @outlook.best_score(@your_hand())
+  best = @outlook.best_score(@your_hand_set())
   if score(@draft.hand(:you), performed) == best { return praise }
 
-  "Your hoops could have scored {best}, with {spell(@outlook.best_routine(@your_hand()))}."
+  "Your hoops could have scored {best}, with {spell(@outlook.best_routine(@your_hand_set()))}."
 }
 
 fn Duel.draft_hint(self) -> Text {
@@ -415,7 +416,7 @@ fn Duel.draft_hint(self) -> Text {
 
 // Says what to aim for, and leaves the routine to the player.
 fn Duel.routine_hint(self) -> Text {
-  hand = @your_hand()
+  hand = @your_hand_set()
   dropped = @outlook.sacrifices(hand).map(hoop => "{letter(hoop.id)}")
   plan = if dropped.is_empty() { "keep every hoop up" } else { "give up {dropped.join(", ")}" }
   beats = @outlook.best_routine(hand).size.with_noun("beat", "beats")
@@ -431,5 +432,5 @@ fn Duel.solve(edit self) -> List<Text> {
 
   if not @draft.is_over() { return [too_early] }
 
-  @try_routine(@outlook.best_routine(@your_hand()))
+  @try_routine(@outlook.best_routine(@your_hand_set()))
 }

@@ -185,7 +185,7 @@ test "go performs the last routine that was accepted, and the duel stays on" {
   show = duel.say("go")
   expect show.contains("You perform A B D (3 beats).")
   expect show.contains("Your rival wins, 50 to 30.")
-  expect not duel.is_over()
+  expect not duel.has_left()
 }
 
 test "after a show you can perform the same routine again, or another, or go back" {
@@ -510,19 +510,19 @@ test "of opening and passing on one deal, why blames the one that starts lower, 
   _ = passed.say("pass")
   (opening, passing) = (opened.review_of_best_moves(), passed.review_of_best_moves())
 
-  for (review, other, choice, better) in [
+  for (lines, other, choice, better) in [
     (opening, passing, "open", "Passing"),
     (passing, opening, "pass", "Opening"),
   ] {
-    missed = lead_in(other[0]) - lead_in(review[0])
+    missed = lead_in(other[0]) - lead_in(lines[0])
     if missed > 0 {
-      expect review[0].ends_with(". {better} was {missed} better.")
-      expect review[7] == "Your costliest choice was to {choice}."
+      expect lines[0].ends_with(". {better} was {missed} better.")
+      expect lines[7] == "Your costliest choice was to {choice}."
     } else {
-      expect not review[0].contains("better") and review[7] == "You drafted perfectly."
+      expect not lines[0].contains("better") and lines[7] == "You drafted perfectly."
 
       // A player who's praised has ended with all that either choice could have forced.
-      expect lead_in(review[6]) >= max(lead_in(opening[0]), lead_in(passing[0]))
+      expect lead_in(lines[6]) >= max(lead_in(opening[0]), lead_in(passing[0]))
     }
   }
 }
@@ -831,13 +831,13 @@ test "whatever is typed gets an answer, and the duel can still be finished" (
   var duel = Duel.new(seed, :pro)
   for input in early {
     duel.check_answer(input)
-    if duel.is_over() { return }
+    if duel.has_left() { return }
   }
 
   duel.finish_draft()
   for input in late {
     duel.check_answer(input)
-    if duel.is_over() { return }
+    if duel.has_left() { return }
     duel.finish_draft()
   }
 
@@ -894,7 +894,7 @@ test "whatever came before it, a typo names the routine that go performs, if the
   for input in inputs {
     if input is :word(:quit) { continue }
     reply = duel.respond(duel.line_for(input))
-    if duel.is_over() { return }
+    if duel.has_left() { return }
     if reply[0].strip_prefix("Rehearsing ") is some(rest) { standing = rest.trim_suffix(".") }
     if not duel.draft.is_over() {
       standing = none

@@ -24,7 +24,7 @@ fn print(lines: [Text]) {
 }
 
 // On a terminal, the show unfolds a line at a time. A very long one speeds up.
-fn print_finale(lines: [Text]) {
+fn print_paced(lines: [Text]) {
   if not Terminal.is_terminal(:output) { return print(lines) }
 
   // Each line is timed from the start, so that late wakeups and slow drawing don't add up.
@@ -43,10 +43,10 @@ fn main() -> u8 {
   print(duel.opening())
 
   var input = io.stdin()
-  while not duel.is_over() {
+  while not duel.has_left() {
     line = input.read_line() catch e { return io.report(2, "hoops: {e}") }
     reply = if line is some(typed) { duel.respond(typed) } else { duel.quit() }
-    if is_show(reply) { print_finale(reply) } else { print(reply) }
+    if is_show(reply) { print_paced(reply) } else { print(reply) }
   }
 
   0

@@ -122,7 +122,7 @@ test "a show of any length unfolds steadily, and delays don't add up" (count: Li
   lines = List.filled_by(count, at => "line {at}")
   var screen = Screen {}
   start = Clock.monotonic()
-  with Terminal = FakeTerminal.new(), Console = edit screen { print_finale(lines) }
+  with Terminal = FakeTerminal.new(), Console = edit screen { print_paced(lines) }
 
   length = min(250ms * count, 15s)
   expect screen.shown.map(((line, _)) => line) == lines

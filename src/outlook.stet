@@ -19,7 +19,7 @@ pub fn is_in(set: HoopSet, id: HoopId) -> Bool { (set & only(id)) != 0 }
 
 pub fn set_of(hoops: [Hoop]) -> HoopSet { hoops.sum(hoop => only(hoop.id)) }
 
-pub fn hand_of(draft: Draft, performer: Performer) -> HoopSet {
+pub fn hand_set(draft: Draft, performer: Performer) -> HoopSet {
   claim every id in 0..hoop_count { is_in(result, id) == (draft.places[id] == :held(performer)) }
   claim members(draft.hoops, result) == draft.hand(performer)
 

@@ -1,12 +1,13 @@
-// Chooses a move in the draft. A move is worth the lead that it leaves once both performers have
-// written their best routines, so a gift is chosen for the harm that its limit does to the other
-// hand.
+// Looks ahead in the draft, to choose a move for the rival or a hint, and to work out the leads and
+// the better moves that `why` gives. A move is worth the lead that it leaves once both performers
+// have written their best routines, so a gift is chosen for the harm that its limit does to the
+// other hand.
 part proofs/rival
 
 import random
 import ./draft { Draft, Move, Performer, Place, turn_count }
 import ./hoop { HoopId, hoop_count, max_applause }
-import ./outlook { HoopSet, Outlook, hand_of, is_in, members, only }
+import ./outlook { HoopSet, Outlook, hand_set, is_in, members, only }
 import ./perfect {
   can_force, gives_nothing_away, held_by, is_exact_lead, is_legal, played, smaller_leads_follow,
   two_goals_settle_the_lead,
@@ -31,8 +32,8 @@ const max_lead = hoop_count * max_applause
 
 fn Position.new(draft: Draft, chooser: Performer) -> Position {
   Position {
-    own: hand_of(draft, chooser),
-    other: hand_of(draft, chooser.other()),
+    own: hand_set(draft, chooser),
+    other: hand_set(draft, chooser.other()),
     turn: draft.turns_taken,
   }
 }

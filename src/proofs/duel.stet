@@ -9,7 +9,7 @@ pub fn undo_leaves_no_trace(
   asides: [List<u8>],
   undo: [u8],
 ) -> ProofOnly<Bool> {
-  proved require not before.is_over() and awaits_you(before.draft)
+  proved require not before.has_left() and awaits_you(before.draft)
   claim result
 
   if parse(move) is :word(:next | :undo) or parse(undo) != :word(:undo) { return proof_only(true) }
@@ -20,7 +20,7 @@ pub fn undo_leaves_no_trace(
 
   moved = copy duel
   for aside in asides {
-    invariant identical(duel, Duel { ..moved, stage: duel.stage }) and not duel.is_over()
+    invariant identical(duel, Duel { ..moved, stage: duel.stage }) and not duel.has_left()
 
     if parse(aside) is :word(:next | :quit | :undo) { continue }
     _ = duel.respond(aside)
@@ -36,7 +36,7 @@ const lines_below_the_beats = 8
 
 // `short` prints what `go` does, less some of the last beats, so it has the same scores and winner.
 pub fn short_only_leaves_out_beats(take duel: Duel, short: [u8], go: [u8]) -> ProofOnly<Bool> {
-  proved require not duel.is_over() and parse(short) == :word(:short) and parse(go) == :word(:go)
+  proved require not duel.has_left() and parse(short) == :word(:short) and parse(go) == :word(:go)
   claim result
 
   cut = duel.respond(short)
@@ -46,7 +46,7 @@ pub fn short_only_leaves_out_beats(take duel: Duel, short: [u8], go: [u8]) -> Pr
   proof short_is_cut_from_full(
     duel.draft,
     routine,
-    duel.outlook.best_routine(hand_of(duel.draft, :rival)),
+    duel.outlook.best_routine(hand_set(duel.draft, :rival)),
   )
   proof_only(is_cut_from(cut, full, lines_below_the_beats))
 }

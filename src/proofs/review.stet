@@ -1,5 +1,5 @@
 // Why the other choice, to open or to pass, negates your starting lead.
-part of recap
+part of review
 
 // Each performer holds what the other did.
 spec fn are_swapped(places: [Place], swapped: [Place]) -> Bool {

@@ -1,5 +1,5 @@
 // Reviews a finished draft: your lead after each turn, and what each choice gave away.
-part proofs/recap
+part proofs/review
 
 import ./draft { Draft, Move, Performer, Place, turn_count }
 import ./hoop { Hoop, HoopId, hoop_count, letter }
@@ -86,7 +86,7 @@ fn conclusion(draft: Draft, leads: [Lead]) -> Text {
   "Your costliest choice was to {if draft.opener == :you { "open" } else { "pass" }}."
 }
 
-pub fn recap(draft: Draft, outlook: Outlook) -> List<Text> {
+pub fn review(draft: Draft, outlook: Outlook) -> List<Text> {
   proved require draft.is_over() and outlook.hoops == draft.hoops
   claim result.size == turn_count + 2
 

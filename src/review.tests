@@ -11,7 +11,7 @@ fn in_words(lead: Int) -> Text {
 }
 
 // Writes the review by trying both openers, and every move on every turn, with no pruning.
-fn modeled_recap(finished: Draft, outlook: Outlook) -> List<Text> {
+fn modeled_review(finished: Draft, outlook: Outlook) -> List<Text> {
   var model = DraftModel.new(outlook), draft = Draft.new(finished.hoops, finished.opener)
   start = modeled_lead(edit model, draft)
   missed = modeled_lead(edit model, Draft.new(draft.hoops, draft.opener.other())) - start
@@ -57,7 +57,7 @@ test "a review says what trying every move finds, whoever opens" {
   seed = each(0..4)
   draft = random_draft(seed, if seed % 2 == 0 { :you } else { :rival })
   outlook = Outlook.new(draft.hoops)
-  expect recap(draft, outlook) == modeled_recap(draft, outlook)
+  expect review(draft, outlook) == modeled_review(draft, outlook)
 }
 
 test "the costliest turn is yours, and the earliest of those that gave away most" {
