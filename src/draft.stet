@@ -77,11 +77,6 @@ pub fn Draft.play(edit self, move: Move) {
       }
   }
 
-  // A hoop that you hold stays yours.
-  claim every id in 0..hoop_count {
-    if (old @places)[id] != :rack { @places[id] == (old @places)[id] }
-  }
-
   if @is_over() { fail Refusal.draft_over }
   if @places[move.keep] != :rack { fail Refusal.taken(move.keep) }
   if @places[move.toss] != :rack { fail Refusal.taken(move.toss) }

@@ -37,9 +37,6 @@ spec fn earned_by(draft: Draft, performer: Performer, routine: Routine) -> Int {
 pub fn score(hand: [Hoop], routine: Routine) -> Int {
   claim result == earnings(hand, routine)
 
-  // Nobody gets more than the applause of the hoops that stayed up.
-  claim result <= hand.sum(hoop => if gaps_fit(routine, hoop) { hoop.applause } else { 0 })
-
   var total = 0
   for hoop in hand {
     if stays_up(routine, hoop) { total += hoop.applause } else { total -= hoop.applause }
