@@ -30,12 +30,23 @@ type Lookahead { draft: read Draft, outlook: read Outlook, chooser: Performer }
 pub type Lead = Int where -max_lead <= it <= max_lead
 const max_lead = hoop_count * max_applause
 
-fn Position.new(draft: Draft, chooser: Performer) -> Position {
-  Position {
+// Sets up a search, and gives the position that stands for the draft as it is now.
+fn look_ahead(draft: Draft, outlook: Outlook, chooser: Performer) -> (Lookahead, Position) {
+  claim result.0.places(result.1) == draft.places
+  claim (result.1.own & result.1.other) == 0
+  claim every move: Move { result.1.allows(move) == is_legal(draft, draft.places, move) }
+
+  lookahead = Lookahead { draft, outlook, chooser }
+  position = Position {
     own: hand_set(draft, chooser),
     other: hand_set(draft, chooser.other()),
     turn: draft.turns_taken,
   }
+
+  prove lookahead.places(position) == draft.places
+  proof no_shared_bits(position.own, position.other)
+  proof lookahead.legal_moves(position)
+  (lookahead, position)
 }
 
 // The ids on the rack, and so the dearest hoop first.
@@ -166,15 +177,9 @@ pub fn choose_move(draft: Draft, outlook: Outlook, skill: Skill, edit rng: rando
     gives_nothing_away(draft, played(draft.places, draft.mover(), result))
   }
 
-  chooser = draft.mover()
-  lookahead = Lookahead { draft, outlook, chooser }
-  position = Position.new(draft, chooser)
-
+  (lookahead, position) = look_ahead(draft, outlook, draft.mover())
   var best: Move? = none, best_worth = Int.min_value()
   moves = position.moves()
-  prove lookahead.places(position) == draft.places
-  proof no_shared_bits(position.own, position.other)
-  proof lookahead.legal_moves(position)
   proof lookahead.one_turn(position, moves)
   for at, move in moves {
     invariant if best is some(chosen) {
@@ -216,9 +221,7 @@ pub fn perfect_lead(draft: Draft, outlook: Outlook) -> Lead {
   proved require outlook.hoops == draft.hoops
   claim is_exact_lead(draft, draft.places, draft.turns_taken, result)
 
-  lookahead = Lookahead { draft, outlook, chooser: :you }
-  position = Position.new(draft, :you)
-  prove lookahead.places(position) == draft.places
+  (lookahead, position) = look_ahead(draft, outlook, :you)
   lead = lookahead.exact_lead(position, -max_lead - 1, max_lead + 1)
   proof two_goals_settle_the_lead(draft, draft.places, draft.turns_taken, lead)
   lead
@@ -238,11 +241,7 @@ pub fn first_move_to(draft: Draft, outlook: Outlook, lead: Lead) -> Move? {
       )
   }
 
-  lookahead = Lookahead { draft, outlook, chooser: :you }
-  position = Position.new(draft, :you)
-  prove lookahead.places(position) == draft.places
-  proof no_shared_bits(position.own, position.other)
-  proof lookahead.legal_moves(position)
+  (lookahead, position) = look_ahead(draft, outlook, :you)
   for move in position.moves() {
     // The narrowest range that tells this lead from all others is the quickest to search.
     if lookahead.exact_lead(lookahead.after(position, move), lead - 1, lead + 1) == lead {
