@@ -13,7 +13,7 @@ import ./rehearsal { rehearse, spell }
 import ./review { review }
 import ./rival { Skill, choose_move }
 import ./shorten { wastes_no_beats }
-import ./show { Length, is_cut_from, perform, short_is_cut_from_full }
+import ./show { Afterword, Length, Show, is_cut_from, perform, short_is_cut_from_full }
 import ./spin { Routine, can_stay_up, keeps_up }
 
 const how_to_play: Str = """
@@ -46,8 +46,18 @@ const clash_warning: Str = "That gift clashes! No routine can keep all of your h
 const praise: Str = "No routine scores more with your hoops."
 const too_early: Str = "Finish the draft first, or type hint."
 
-const after_show: Str =
-  "Type why to review the draft, undo to go back, next for a new deal, or quit."
+// On a terminal, a show unfolds a line at a time, and any other answer comes at once.
+pub type Reply = answer(List<Text>) | show(Show)
+
+pub fn Reply.lines(take self) -> List<Text> {
+  claim if old self is :answer(lines) { result == lines }
+  claim if old self is :show(show) { result == show.heading + show.beats + show.ending }
+
+  match take self {
+    :answer(lines) => lines
+    :show(show) => show.lines()
+  }
+}
 
 type Stage = preparing | rehearsed(Routine) | left
 
@@ -112,7 +122,7 @@ pub fn Duel.opening(self) -> List<Text> {
   [title, "", how_to_play, "Type hint if you're stuck, or help for the commands."] + @situation()
 }
 
-pub fn Duel.respond(edit self, line: [u8]) -> List<Text> {
+pub fn Duel.respond(edit self, line: [u8]) -> Reply {
   require not @has_left()
   claim if awaits_you(old @draft) { awaits_you(@draft) }
   claim keeps_hands(old @draft, @draft) or parse(line) is :word(:next | :undo)
@@ -136,7 +146,9 @@ pub fn Duel.respond(edit self, line: [u8]) -> List<Text> {
 
   claim if parse(line) == :word(:go) { result == @put_on_show(:full) }
   claim if parse(line) == :word(:short) { result == @put_on_show(:short) }
-  claim if parse(line) == :word(:why) and @draft.is_over() { result == review(@draft, @outlook) }
+  claim if parse(line) == :word(:why) and @draft.is_over() {
+    result == :answer(review(@draft, @outlook))
+  }
 
   // `undo` goes back to just before your latest move, which is any other change to the draft.
   claim if parse(line) == :word(:undo) {
@@ -160,26 +172,27 @@ pub fn Duel.respond(edit self, line: [u8]) -> List<Text> {
 
   // `next` is a fresh start, so nothing carries over.
   claim if parse(line) == :word(:next) {
-    identical(self, Duel.new(next_seed(old @seed), old @skill)) and result == @opening()
+    identical(self, Duel.new(next_seed(old @seed), old @skill)) and result == :answer(@opening())
   }
 
   // Unless you gave a command, `go` would now perform what you just typed, or you're told what.
   claim if parse(line) is not :word(_) and @stage is :rehearsed(routine) {
     (parse(line) is :hoops(ids, _) and ids == routine)
-      or result.last() == "Type go to perform {spell(routine)}, or rehearse another."
+      or (result is :answer(lines)
+        and lines.last() == "Type go to perform {spell(routine)}, or rehearse another.")
   }
 
-  match parse(line) {
+  answer: List<Text> = match parse(line) {
     :blank => [@prompt()]
     :unknown => @refuse_typo("Type hoops by their letters, or type help for the commands.")
-    :word(:go) => @put_on_show(:full)
+    :word(:go) => return @put_on_show(:full)
     :word(:help) => [how_to_play, "", commands, "", @prompt()]
     :word(:hint) => [if @draft.is_over() { @routine_hint() } else { @draft_hint() }]
     :word(:look) => @situation()
     :word(:next) => @next_deal()
     :word(:pass) => @pass()
     :word(:quit) => @quit()
-    :word(:short) => @put_on_show(:short)
+    :word(:short) => return @put_on_show(:short)
     :word(:solve) => @solve()
     :word(:undo) => @undo()
     :word(:why) => if @draft.is_over() { review(@draft, @outlook) } else { [too_early] }
@@ -189,10 +202,9 @@ pub fn Duel.respond(edit self, line: [u8]) -> List<Text> {
       @take_turn(ids, spacing)
     }
   }
-}
 
-// Whether this reply plays out the two acts.
-pub fn is_show(reply: [Text]) -> Bool { reply.last() == after_show }
+  :answer(answer)
+}
 
 pub fn Duel.quit(edit self) -> List<Text> {
   @stage = :left
@@ -379,9 +391,9 @@ fn Duel.try_routine(edit self, routine: Routine) -> List<Text> {
   rehearse(@draft.hand(:you), routine) + ["Type go to perform it, or rehearse another."]
 }
 
-fn Duel.put_on_show(self, length: Length) -> List<Text> {
+fn Duel.put_on_show(self, length: Length) -> Reply {
   // You perform what you rehearsed, and the rival gets the most that it can from its own hoops.
-  claim before perform(draft, yours, rivals, shown) {
+  claim before perform(draft, yours, rivals, shown, _) {
     draft == @draft
       and shown == length
       and @stage == :rehearsed(yours)
@@ -391,11 +403,13 @@ fn Duel.put_on_show(self, length: Length) -> List<Text> {
 
   claim before Duel.remark(_, performed) { @stage == :rehearsed(performed) }
   claim (perform called) == (@stage is :rehearsed(_))
+  claim (result is :show(_)) == (@stage is :rehearsed(_))
 
-  :rehearsed(routine) = @stage else return ["You haven't rehearsed a routine yet.", @prompt()]
+  :rehearsed(routine) =
+    @stage else return :answer(["You haven't rehearsed a routine yet.", @prompt()])
   rival_routine = @outlook.best_routine(hand_set(@draft, :rival))
-  lines = perform(@draft, routine, rival_routine, length) + [@remark(routine)]
-  lines + ["To play this deal again: --seed {@seed} --rival {@skill.name}", after_show]
+  afterword = Afterword { remark: @remark(routine), seed: @seed, skill: @skill }
+  :show(perform(@draft, routine, rival_routine, length, afterword))
 }
 
 // What's said of your act, after the verdict.

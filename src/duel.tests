@@ -3,11 +3,14 @@ import ./fixtures { hoops_with }
 import ./model { DraftModel }
 import ./search { safe_routine }
 
-fn Duel.say(edit self, line: Str) -> Text { @respond(line).join("\n") }
+// The lines that are printed when this one is typed.
+fn Duel.reply_to(edit self, line: [u8]) -> List<Text> { @respond(line).lines() }
+
+fn Duel.say(edit self, line: Str) -> Text { @reply_to(line).join("\n") }
 
 test "the rival answers a turn with two of its own" {
   var duel = Duel.new(7, :pro)
-  expect duel.respond("a n")[..3] == [
+  expect duel.reply_to("a n")[..3] == [
     "You keep A (applause 20, limit 3) and toss N (applause 1, limit 8).",
     "Rival keeps C (applause 18, limit 4) and tosses D (applause 17, limit 4).",
     "Rival keeps G (applause 12, limit 9) and tosses L (applause 3, limit 7).",
@@ -38,7 +41,7 @@ test "a stray word doesn't spend your turn" {
   var duel = Duel.new(7, :pro)
   for word in ["hi", "hm", "ah", "eh"] { expect duel.say(word) == needs_a_space }
 
-  expect duel.respond("h i")[..3] == [
+  expect duel.reply_to("h i")[..3] == [
     "You keep H (applause 11, limit 9) and toss I (applause 8, limit 6).",
     "Rival keeps F (applause 13, limit 7) and tosses M (applause 2, limit 9).",
     "Rival keeps G (applause 12, limit 9) and tosses J (applause 6, limit 6).",
@@ -48,7 +51,7 @@ test "a stray word doesn't spend your turn" {
 test "a stray word doesn't cost you the chance to pass" {
   var duel = Duel.new(5, :pro)
   expect duel.say("hm") == needs_a_space
-  expect duel.respond("pass")[0]
+  expect duel.reply_to("pass")[0]
     == "Rival keeps A (applause 18, limit 4) and tosses B (applause 17, limit 3)."
 }
 
@@ -60,11 +63,11 @@ test "a missing space is the first reason to refuse two hoops, and no reason for
   }
 
   expect duel.say("n a") == "A isn't cheaper than N. Name the one to keep first."
-  expect duel.respond("a,n")[0]
+  expect duel.reply_to("a,n")[0]
     == "You keep A (applause 20, limit 3) and toss N (applause 1, limit 8)."
   expect duel.say("ab") == needs_a_space
   expect duel.say("a b") == "A has already left the rack."
-  expect duel.respond("B\tM")[0]
+  expect duel.reply_to("B\tM")[0]
     == "You keep B (applause 19, limit 3) and toss M (applause 2, limit 9)."
 }
 
@@ -107,7 +110,7 @@ test "passing lets the rival open" {
 
 test "the board doesn't say that a hoop of limit 3 needs at least 34% of the beats" {
   var duel = Duel.new(5, :pro)
-  lines = duel.respond("pass")
+  lines = duel.reply_to("pass")
   expect lines.has("Your hoops     B    need about 34% of the beats")
   expect lines.has("Rival's        A    need about 25% of the beats")
 }
@@ -173,8 +176,8 @@ test "after the draft, a row of your own hoops is rehearsed" {
   expect duel.say("a b d").contains("This would score 30.")
 
   reminder = "Type go to perform A B D (3 beats), or rehearse another."
-  expect duel.respond("a b c") == ["C isn't one of your hoops.", reminder]
-  expect duel.respond("a h") == ["H isn't one of your hoops.", reminder]
+  expect duel.reply_to("a b c") == ["C isn't one of your hoops.", reminder]
+  expect duel.reply_to("a h") == ["H isn't one of your hoops.", reminder]
 }
 
 test "go performs the last routine that was accepted, and the duel stays on" {
@@ -194,7 +197,7 @@ test "after a show you can perform the same routine again, or another, or go bac
   _ = duel.say("abf")
   show = duel.say("go")
   expect show.contains("Your rival wins, 52 to 26.")
-  expect duel.respond("x")
+  expect duel.reply_to("x")
     == [not_understood, "Type go to perform A B F (3 beats), or rehearse another."]
   expect duel.say("go") == show
 
@@ -209,25 +212,25 @@ const not_understood: Str = "Type hoops by their letters, or type help for the c
 test "after a typo, you're told which routine go would still perform" {
   var duel = Duel.new(370, :pro)
   for line in ["a b", "c e", "g h"] { _ = duel.say(line) }
-  expect duel.respond("acb") == ["B isn't one of your hoops."]
-  expect duel.respond("acx") == [not_understood]
+  expect duel.reply_to("acb") == ["B isn't one of your hoops."]
+  expect duel.reply_to("acx") == [not_understood]
 
   _ = duel.say("ac")
   reminder = "Type go to perform A C (2 beats), or rehearse another."
-  expect duel.respond("acb") == ["B isn't one of your hoops.", reminder]
-  expect duel.respond("acx") == [not_understood, reminder]
-  expect duel.respond("go").has("You perform A C (2 beats).")
+  expect duel.reply_to("acb") == ["B isn't one of your hoops.", reminder]
+  expect duel.reply_to("acx") == [not_understood, reminder]
+  expect duel.reply_to("go").has("You perform A C (2 beats).")
 }
 
 test "the routine that's named after a typo is the latest, whether it's yours or solve's" {
   var duel = Duel.new(370, :pro)
   for line in ["a b", "c e", "g h", "ac", "hint", "solve"] { _ = duel.say(line) }
   reminder = "Type go to perform A G K A M G A N K A G M A N (14 beats), or rehearse another."
-  expect duel.respond("b") == ["B isn't one of your hoops.", reminder]
-  expect duel.respond("go on") == [not_understood, reminder]
+  expect duel.reply_to("b") == ["B isn't one of your hoops.", reminder]
+  expect duel.reply_to("go on") == [not_understood, reminder]
 
   _ = duel.say("ac")
-  expect duel.respond("?")
+  expect duel.reply_to("?")
     == [not_understood, "Type go to perform A C (2 beats), or rehearse another."]
 }
 
@@ -273,7 +276,8 @@ test "equal scores are a tie" {
   expect duel.say("hint")
     == "The best that you can score is 53: give up I, M, in a routine of 8 beats."
   _ = duel.say("solve")
-  expect duel.respond("go").last_items(8) == [
+  :show(show) = duel.respond("go") else panic("go gives a show")
+  expect show.ending == [
     "",
     "You    B +19  C +18  E +15  H +11  I -8   M -2   = 53",
     "Rival  A +20  F +13  G +12  J +6   L +3   N -1   = 53",
@@ -289,13 +293,13 @@ test "a late first push drops a hoop from a hand that can all stay up, and solve
   var duel = duel_after(-22, :pro, ["c n", "f l", "b i"])
   expect duel.say("hint")
     == "The best that you can score is 63: keep every hoop up, in a routine of 7 beats."
-  expect duel.respond("mkjfcb") == [
+  expect duel.reply_to("mkjfcb") == [
     "Rehearsing M K J F C B (6 beats).",
     "Not every hoop stays up. This would score 27.",
     "  B (limit 4) falls on beat 4: its first push comes too late.",
     "Type go to perform it, or rehearse another.",
   ]
-  expect duel.respond("solve") == [
+  expect duel.reply_to("solve") == [
     "Rehearsing B C F B J K M (7 beats).",
     "Safe: every hoop stays up. This would score 63.",
     "Type go to perform it, or rehearse another.",
@@ -310,7 +314,7 @@ test "a show ends with how to play the same duel again, and what you can do now"
   }
 
   _ = duel.say("solve")
-  expect duel.respond("go").last_items(2) == [
+  expect duel.reply_to("go").last_items(2) == [
     "To play this deal again: --seed -12 --rival rookie",
     "Type why to review the draft, undo to go back, next for a new deal, or quit.",
   ]
@@ -330,7 +334,7 @@ test "of two choices that score the same, the dearest hoop is given up, though i
   expect duel.say("ac").contains("This would score 20.")
   expect duel.say("hint")
     == "The best that you can score is 20: give up C, in a routine of 14 beats."
-  expect duel.respond("solve")[0] == "Rehearsing A G K A M G A N K A G M A N (14 beats)."
+  expect duel.reply_to("solve")[0] == "Rehearsing A G K A M G A N K A G M A N (14 beats)."
 }
 
 test "after a weak act, the best one is shown" {
@@ -372,7 +376,7 @@ test "why reviews a finished draft, whatever you rehearsed" {
 
 test "why gives no line to a pass, or to a move that was taken back" {
   var duel = duel_after(14, :star, ["pass", "f j", "d e", "m n"])
-  expect duel.respond("why") == [
+  expect duel.reply_to("why") == [
     "With perfect play, you start level.",
     "1. Rival kept A and tossed B: you're level.",
     "2. You kept F and tossed J: you're level.",
@@ -384,7 +388,7 @@ test "why gives no line to a pass, or to a move that was taken back" {
   ]
 
   for line in ["undo", "undo", "undo", "m n", "k l", "f g"] { _ = duel.say(line) }
-  expect duel.respond("why") == [
+  expect duel.reply_to("why") == [
     "With perfect play, you start level.",
     "1. Rival kept A and tossed B: you're level.",
     "2. You kept M and tossed N: you're 12 behind. D E was 12 better.",
@@ -398,7 +402,7 @@ test "why gives no line to a pass, or to a move that was taken back" {
 
 test "why holds the rookie to perfect play, and names the earlier of two equal slips" {
   var duel = duel_after(9, :rookie, ["d l", "h k", "c m"])
-  expect duel.respond("why") == [
+  expect duel.reply_to("why") == [
     "With perfect play, you start 11 ahead.",
     "1. You kept D and tossed L: you're 14 behind. C E was 25 better.",
     "2. Rival kept F and tossed G: you're 7 behind. C E was 7 better.",
@@ -412,7 +416,7 @@ test "why holds the rookie to perfect play, and names the earlier of two equal s
 
 test "why blames a pass that gave away a won duel" {
   var duel = duel_after(7, :star, ["pass", "c j", "h k", "e m"])
-  expect duel.respond("why") == [
+  expect duel.reply_to("why") == [
     "With perfect play, you start 1 behind. Opening was 2 better.",
     "1. Rival kept G and tossed I: you're 1 behind.",
     "2. You kept C and tossed J: you're 1 behind.",
@@ -426,7 +430,7 @@ test "why blames a pass that gave away a won duel" {
 
 test "why blames opening, when a pass was better" {
   var duel = duel_after(88, :pro, ["e i", "a b", "c h"])
-  expect duel.respond("why") == [
+  expect duel.reply_to("why") == [
     "With perfect play, you start 4 behind. Passing was 8 better.",
     "1. You kept E and tossed I: you're 4 behind.",
     "2. Rival kept D and tossed N: you're 22 ahead. A B was 26 better.",
@@ -440,7 +444,7 @@ test "why blames opening, when a pass was better" {
 
 test "why names a pass ahead of an equally costly turn, and not once it's taken back" {
   var duel = duel_after(7, :pro, ["pass", "f m", "g i", "a b"])
-  expect duel.respond("why") == [
+  expect duel.reply_to("why") == [
     "With perfect play, you start 1 behind. Opening was 2 better.",
     "1. Rival kept H and tossed J: you're 1 ahead. G I was 2 better.",
     "2. You kept F and tossed M: you're 1 ahead.",
@@ -457,7 +461,7 @@ test "why names a pass ahead of an equally costly turn, and not once it's taken 
 
 test "why says that a pass was better, but names a turn that cost more" {
   var duel = duel_after(84, :pro, ["e n", "h m", "g j"])
-  expect duel.respond("why") == [
+  expect duel.reply_to("why") == [
     "With perfect play, you start 1 behind. Passing was 2 better.",
     "1. You kept E and tossed N: you're 8 behind. B C was 7 better.",
     "2. Rival kept D and tossed K: you're 6 ahead. B C was 14 better.",
@@ -471,7 +475,7 @@ test "why says that a pass was better, but names a turn that cost more" {
 
 test "why doesn't blame a pass that was the better choice" {
   var duel = duel_after(88, :star, ["pass", "a b", "f h", "d m"])
-  expect duel.respond("why") == [
+  expect duel.reply_to("why") == [
     "With perfect play, you start 4 ahead.",
     "1. Rival kept E and tossed I: you're 4 ahead.",
     "2. You kept A and tossed B: you're 4 ahead.",
@@ -490,7 +494,7 @@ fn Duel.review_of_best_moves(edit self) -> List<Text> {
     _ = @say("{letter(move.keep)} {letter(move.toss)}")
   }
 
-  @respond("why")
+  @reply_to("why")
 }
 
 // Reads the lead in a line of a review.
@@ -563,7 +567,7 @@ test "undo forgets the rehearsed routine, even if you then draft the same hand" 
   _ = duel.say("abd")
   expect duel.say("undo").ends_with("such as E K.")
   expect duel.say("go").starts_with("You haven't rehearsed a routine yet.")
-  expect duel.respond("?") == [not_understood]
+  expect duel.reply_to("?") == [not_understood]
 
   _ = duel.say(each("e k", "f k"))
   expect duel.say("go").starts_with("You haven't rehearsed a routine yet.")
@@ -573,7 +577,7 @@ test "next forgets the draft and the rehearsed routine" {
   var duel = drafted_duel()
   for line in ["abd", each("look", "go")] { _ = duel.say(line) }
   fresh = Duel.new(8, :pro)
-  expect duel.respond(" Next ") == fresh.opening() and duel == fresh
+  expect duel.reply_to(" Next ") == fresh.opening() and duel == fresh
   expect duel.say("undo") == nothing_to_undo
   expect duel.say("go").starts_with("You haven't rehearsed a routine yet.")
 }
@@ -608,18 +612,18 @@ const short_show_of_deal_7: Str = """
 // Checks that `short` changes nothing, and prints `go`'s show with only this many of its beats.
 fn Duel.check_short(edit self, beats: Int) {
   before = copy self
-  short = @respond("short")
+  :show(short) = @respond("short") else panic("short gives a show")
   expect self == before
 
-  full = @respond("go")
-  expect short == full[..9 + beats] + full.last_items(8)
+  :show(full) = @respond("go") else panic("go gives a show")
+  expect short == Show { ..full, beats: full.beats[..beats] }
 }
 
 test "short plays both routines through once, and go still plays the full show" {
   var duel = drafted_duel()
   _ = duel.say("solve")
   expect duel.say("short") == "\n{short_show_of_deal_7}"
-  expect duel.respond("go").count(line => line.contains(" | ")) == 3 + 16
+  expect duel.reply_to("go").count(line => line.contains(" | ")) == 3 + 16
   duel.check_short(beats: 7)
 }
 
@@ -652,7 +656,7 @@ test "short runs on to a later fall, whoever's that is" {
   duel = duel_after(-22, :pro, ["c n", "f l", "b i", "solve"])
   duel.check_short(beats: 9)
   expect duel.say("short").contains("Rival drops N!\n\n")
-  expect duel.respond("short").has("You win, 63 to 62. Take a bow!")
+  expect duel.reply_to("short").has("You win, 63 to 62. Take a bow!")
 
   // These have 2 and 6.
   duel = duel_after(370, :pro, ["a b", "c e", "g h", "ac"])
@@ -682,7 +686,7 @@ test "with no routine rehearsed since your hand changed, short replies as go doe
 test "short is read like any other word, and the prompt still names only go" {
   var duel = duel_after(7, :pro, ["a n", "b m", "f k", "abf"])
   for typo in ["shorts", "short go"] {
-    expect duel.respond(typo)
+    expect duel.reply_to(typo)
       == [not_understood, "Type go to perform A B F (3 beats), or rehearse another."]
   }
 
@@ -809,10 +813,11 @@ const confirmations: List<Text> = [
 fn Duel.check_answer(edit self, input: Input) {
   before = (@draft, @stage)
   reply = @respond(@line_for(input))
-  expect not reply.is_empty()
-  expect is_show(reply) == reply.any(line => line.starts_with("You perform"))
+  lines = reply.lines()
+  expect not lines.is_empty()
+  expect (reply is :show(_)) == lines.any(line => line.starts_with("You perform"))
 
-  is_confirmed = confirmations.any(start => reply.any(line => line.starts_with(start)))
+  is_confirmed = confirmations.any(start => lines.any(line => line.starts_with(start)))
   expect is_confirmed or (@draft, @stage) == before
 }
 
@@ -893,7 +898,7 @@ test "whatever came before it, a typo names the routine that go performs, if the
   var duel = drafted_duel(), standing: Text? = none
   for input in inputs {
     if input is :word(:quit) { continue }
-    reply = duel.respond(duel.line_for(input))
+    reply = duel.reply_to(duel.line_for(input))
     if duel.has_left() { return }
     if reply[0].strip_prefix("Rehearsing ") is some(rest) { standing = rest.trim_suffix(".") }
     if not duel.draft.is_over() {
@@ -905,10 +910,10 @@ test "whatever came before it, a typo names the routine that go performs, if the
   stray = letter(duel.draft.hand(:rival)[0].id)
   refusal = if has_stray_hoop { "{stray} isn't one of your hoops." } else { not_understood }
   own = letter(duel.draft.hand(:you)[0].id)
-  reply = duel.respond(if has_stray_hoop { "{own}{stray}" } else { "{own}z" })
+  reply = duel.reply_to(if has_stray_hoop { "{own}{stray}" } else { "{own}z" })
   if standing is some(routine) {
     expect reply == [refusal, "Type go to perform {routine}, or rehearse another."]
-    for word in ["go", "short"] { expect duel.respond(word).has("You perform {routine}.") }
+    for word in ["go", "short"] { expect duel.reply_to(word).has("You perform {routine}.") }
   } else {
     expect reply == [refusal]
   }

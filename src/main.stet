@@ -2,7 +2,7 @@
 import cli
 import io
 import tasks
-import ./duel { Duel, is_show }
+import ./duel { Duel, Reply }
 import ./rival { Skill }
 
 // Draft hoops against the computer, then write a routine that keeps them up.
@@ -45,8 +45,8 @@ fn main() -> u8 {
   var input = io.stdin()
   while not duel.has_left() {
     line = input.read_line() catch e { return io.report(2, "hoops: {e}") }
-    reply = if line is some(typed) { duel.respond(typed) } else { duel.quit() }
-    if is_show(reply) { print_paced(reply) } else { print(reply) }
+    reply = if line is some(typed) { duel.respond(typed) } else { Reply.answer(duel.quit()) }
+    if reply is :show(_) { print_paced(reply.lines()) } else { print(reply.lines()) }
   }
 
   0

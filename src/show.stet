@@ -3,6 +3,7 @@ import ./draft { Draft }
 import ./hoop { Hoop, letter }
 import ./judge { Verdict, judge }
 import ./rehearsal { spell }
+import ./rival { Skill }
 import ./spin { Routine, fall_beat, pushed_on }
 
 const legend: Str = """
@@ -11,6 +12,22 @@ const legend: Str = """
   """
 
 pub type Length = full | short
+
+// Every line of a show. `beats` has one for each beat.
+pub data Show { heading: List<Text>, beats: List<Text>, ending: List<Text> }
+
+// What a show's ending needs from the duel: a remark on your act, and how to play the deal again.
+pub data Afterword { remark: Text, seed: Int, skill: Skill }
+
+pub fn Show.lines(take self) -> List<Text> {
+  claim result == old @heading + old @beats + old @ending
+
+  // There may be millions of beats, so they stay in the list that they're in.
+  Show { heading, beats, ending } = take self
+  var lines = beats
+  lines.replace_range(0, 0, heading)
+  lines + ending
+}
 
 data Spinner { hoop: Hoop, fell: Size? }
 type Act { routine: read Routine, spinners: List<Spinner> }
@@ -122,86 +139,84 @@ fn heading(yours: Act, rivals: Act) -> List<Text> {
   ]
 }
 
-fn ending(yours: Act, rivals: Act, verdict: Verdict) -> List<Text> {
+fn ending(yours: Act, rivals: Act, verdict: Verdict, afterword: Afterword) -> List<Text> {
   [
     "",
     "You    {yours.tally()}= {verdict.your_score}",
     "Rival  {rivals.tally()}= {verdict.rival_score}",
     "",
     announce(verdict),
+    afterword.remark,
+    "To play this deal again: --seed {afterword.seed} --rival {afterword.skill.name}",
+    "Type why to review the draft, undo to go back, next for a new deal, or quit.",
   ]
 }
-
-const heading_lines = 9
-const ending_lines = 5
-const lines_around_the_beats = heading_lines + ending_lines
 
 pub fn perform(
   draft: Draft,
   your_routine: Routine,
   rival_routine: Routine,
   length: Length,
-) -> List<Text> {
+  afterword: Afterword,
+) -> Show {
   // The show has a line for every beat up to the last fall, so none is scored unseen.
+  spec shown = result.beats.size
   claim every hoop in draft.hand(:you) {
-    if fall_beat(your_routine, hoop) is some(fell) { fell < result.size - lines_around_the_beats }
+    if fall_beat(your_routine, hoop) is some(fell) { fell < shown }
   }
 
   claim every hoop in draft.hand(:rival) {
-    if fall_beat(rival_routine, hoop) is some(fell) { fell < result.size - lines_around_the_beats }
+    if fall_beat(rival_routine, hoop) is some(fell) { fell < shown }
   }
 
   // Both routines are played through, and a short show only goes on from there to end on a fall.
-  spec shown = result.size - lines_around_the_beats
   claim shown >= max(your_routine.size, rival_routine.size)
   claim if length == :short and shown > max(your_routine.size, rival_routine.size) {
     (any hoop in draft.hand(:you) { fall_beat(your_routine, hoop) == shown - 1 })
       or (any hoop in draft.hand(:rival) { fall_beat(rival_routine, hoop) == shown - 1 })
   }
 
-  claim result.last() == announce(judge(draft, your_routine, rival_routine))
+  // The judge's verdict is the last word before the remark.
+  spec verdict = judge(draft, your_routine, rival_routine)
+  claim any at in 1..result.ending.size {
+    result.ending[at - 1] == announce(verdict) and result.ending[at] == afterword.remark
+  }
 
   // The length decides how many beats there are, and nothing else.
   spec your_act = Act.new(draft.hand(:you), your_routine)
   spec rival_act = Act.new(draft.hand(:rival), rival_routine)
   claim shown == max(your_act.beats(length), rival_act.beats(length))
-  claim result[..heading_lines] == heading(your_act, rival_act)
-  claim every beat in 0..shown {
-    result[heading_lines + beat] == beat_line(your_act, rival_act, beat)
-  }
-
-  claim result[heading_lines + shown..]
-    == ending(your_act, rival_act, judge(draft, your_routine, rival_routine))
+  claim result.heading == heading(your_act, rival_act)
+  claim every beat in 0..shown { result.beats[beat] == beat_line(your_act, rival_act, beat) }
+  claim result.ending == ending(your_act, rival_act, verdict, afterword)
 
   yours = Act.new(draft.hand(:you), your_routine)
   rivals = Act.new(draft.hand(:rival), rival_routine)
   beats = max(yours.beats(length), rivals.beats(length))
-  var lines = heading(yours, rivals)
-  for beat in 0..beats {
-    invariant lines.size == heading_lines + beat
-      and lines[..heading_lines] == heading(yours, rivals)
-    invariant every done in 0..beat {
-      lines[heading_lines + done] == beat_line(yours, rivals, done)
-    }
-
-    lines.push(beat_line(yours, rivals, beat))
+  Show {
+    heading: heading(yours, rivals),
+    beats: List.filled_by(beats, beat => beat_line(yours, rivals, beat)),
+    ending: ending(yours, rivals, judge(draft, your_routine, rival_routine), afterword),
   }
-
-  lines + ending(yours, rivals, judge(draft, your_routine, rival_routine))
 }
 
-// `cut` is `full` less any number of the lines that come just before its last `below`.
-pub spec fn is_cut_from(cut: [Text], full: [Text], below: Int) -> Bool {
-  kept = cut.size - below
-  0 <= below <= cut.size <= full.size
-    and cut[..kept] == full[..kept]
-    and cut[kept..] == full[full.size - below..]
+// `cut` is `full` less any number of its last beats.
+pub spec fn is_cut_from(cut: Show, full: Show) -> Bool {
+  cut.heading == full.heading
+    and cut.beats.size <= full.beats.size
+    and cut.beats == full.beats[..cut.beats.size]
+    and cut.ending == full.ending
 }
 
-pub proof fn short_is_cut_from_full(draft: Draft, your_routine: Routine, rival_routine: Routine) {
-  claim if perform(draft, your_routine, rival_routine, :short) returns cut {
-    if perform(draft, your_routine, rival_routine, :full) returns full {
-      is_cut_from(cut, full, ending_lines)
+pub proof fn short_is_cut_from_full(
+  draft: Draft,
+  your_routine: Routine,
+  rival_routine: Routine,
+  afterword: Afterword,
+) {
+  claim if perform(draft, your_routine, rival_routine, :short, afterword) returns cut {
+    if perform(draft, your_routine, rival_routine, :full, afterword) returns full {
+      is_cut_from(cut, full)
     }
   }
 }

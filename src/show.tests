@@ -2,11 +2,19 @@ import random
 import ./draft { Move, Performer }
 import ./fixtures { random_draft, sample_deal }
 
+const afterword = Afterword { remark: "Well spun.", seed: 5, skill: :pro }
+
 test "a full show of four hoops, line by line" {
   var draft = Draft.new(sample_deal(), :you)
   draft.play(Move { keep: 0, toss: 3 })
   draft.play(Move { keep: 1, toss: 2 })
-  expect perform(draft, [2, 0, 2], [1, 3], :full)[6..] == [
+  expect perform(draft, [2, 0, 2], [1, 3], :full, afterword).lines() == [
+    "",
+    "You perform C A C (3 beats).",
+    "Rival performs B D (2 beats).",
+    "",
+    legend,
+    "",
     "         You               |   Rival",
     " hoop    A  C              |   B  D",
     "limit    2  3              |   4  4",
@@ -21,6 +29,9 @@ test "a full show of four hoops, line by line" {
     "Rival  B +13  D +11  = 24",
     "",
     "Your rival wins, 24 to -2.",
+    "Well spun.",
+    "To play this deal again: --seed 5 --rival pro",
+    "Type why to review the draft, undo to go back, next for a new deal, or quit.",
   ]
 }
 
@@ -41,21 +52,66 @@ fn random_routine(hand: [Hoop], edit rng: random.Rng) -> Routine {
   pushes
 }
 
-// Reads one side of the printed show, checks it against a countdown for each hoop, and returns the
+// Where things are in a beat's row. Each hoop has a cell, and a side's column is its first cell's.
+const beat_number_width = 5
+const your_column = 9
+const rival_column = 31
+const cell_width = 3
+const cries_column = 50
+
+// Which lines of the ending have the tallies.
+const your_tally_line = 1
+const rival_tally_line = 2
+
+// One performer's act, and where to find it in the printed show.
+data Side { hand: List<Hoop>, routine: Routine, column: Int, tally_line: Int }
+
+// What a row shows for the hoop at this position in the hand.
+fn Side.cell(self, row: Str, at: Int) -> Char { Char(row[@column + cell_width * at]) }
+
+// A finished draft, with a routine for each performer.
+data Bill { draft: Draft, yours: Side, rivals: Side }
+
+fn random_bill(seed: Int, opener: Performer) -> Bill {
+  draft = random_draft(seed, opener)
+  (your_hand, rival_hand) = (draft.hand(:you), draft.hand(:rival))
+  var rng = random.new(seed)
+  yours = Side {
+    hand: your_hand,
+    routine: random_routine(your_hand, edit rng),
+    column: your_column,
+    tally_line: your_tally_line,
+  }
+
+  rivals = Side {
+    hand: rival_hand,
+    routine: random_routine(rival_hand, edit rng),
+    column: rival_column,
+    tally_line: rival_tally_line,
+  }
+
+  Bill { draft, yours, rivals }
+}
+
+fn Bill.show(self, length: Length) -> Show {
+  perform(@draft, @yours.routine, @rivals.routine, length, afterword)
+}
+
+// Reads this side of the printed rows, checks it against a countdown for each hoop, and returns the
 // score that a spectator would give.
-fn watch(rows: [Text], column: Int, hand: [Hoop], routine: Routine) -> Int {
+fn Side.watch(self, rows: [Text]) -> Int {
   var total = 0
-  for at, hoop in hand {
+  for at, hoop in @hand {
     var left: Int = hoop.limit
     for beat, row in rows {
-      is_pushed = routine[beat % routine.size] == hoop.id
+      is_pushed = @routine[beat % @routine.size] == hoop.id
       var expected = "."
       if left > 0 {
         left = if is_pushed { hoop.limit } else { left - 1 }
         expected = if is_pushed { "{letter(hoop.id)}" } else if left == 0 { "X" } else { "{left}" }
       }
 
-      expect "{Char(row[column + 3 * at])}" == expected
+      expect "{@cell(row, at)}" == expected
     }
 
     total += if left > 0 { hoop.applause } else { -hoop.applause }
@@ -65,32 +121,21 @@ fn watch(rows: [Text], column: Int, hand: [Hoop], routine: Routine) -> Int {
 }
 
 test "what the audience sees is what's scored" (seed: u32, length: Length) {
-  draft = random_draft(seed, :you)
-  var rng = random.new(seed)
-  yours = random_routine(draft.hand(:you), edit rng)
-  rivals = random_routine(draft.hand(:rival), edit rng)
-  lines = perform(draft, yours, rivals, length)
-  rows = lines[9..lines.size - 5]
-
-  expect lines[lines.size - 4].ends_with("= {watch(rows, 9, draft.hand(:you), yours)}")
-  expect lines[lines.size - 3].ends_with("= {watch(rows, 31, draft.hand(:rival), rivals)}")
+  bill = random_bill(seed, :you)
+  show = bill.show(length)
+  for side in [bill.yours, bill.rivals] {
+    expect show.ending[side.tally_line].ends_with("= {side.watch(show.beats)}")
+  }
 }
 
-// The hoops that one side of a row marks as falling, in the words that call them out.
-fn cry(subject: Str, row: Str, column: Int, hand: [Hoop]) -> List<Text> {
+// The hoops that this side of a row marks as falling, in the words that call them out.
+fn Side.cry(self, subject: Str, row: Str) -> List<Text> {
   var fallen = List<Text>()
-  for at, hoop in hand {
-    if row[column + 3 * at] == 'X' { fallen.push("{letter(hoop.id)}") }
+  for at, hoop in @hand {
+    if @cell(row, at) == 'X' { fallen.push("{letter(hoop.id)}") }
   }
 
   if fallen.is_empty() { [] } else { ["{subject} {fallen.join(", ")}!"] }
-}
-
-fn expect_tally(tally: Str, rows: [Text], column: Int, hand: [Hoop]) {
-  for at, hoop in hand {
-    sign = if rows.any(row => row[column + 3 * at] == 'X') { "-" } else { "+" }
-    expect tally.contains("{letter(hoop.id)} {sign}{hoop.applause} ")
-  }
 }
 
 test "each fall is called out on its beat, and taken off in the tally" (
@@ -98,38 +143,32 @@ test "each fall is called out on its beat, and taken off in the tally" (
   opener: Performer,
   length: Length,
 ) {
-  draft = random_draft(seed, opener)
-  (your_hand, rival_hand) = (draft.hand(:you), draft.hand(:rival))
-  var rng = random.new(seed)
-  yours = random_routine(your_hand, edit rng)
-  rivals = random_routine(rival_hand, edit rng)
-  lines = perform(draft, yours, rivals, length)
-  rows = lines[9..lines.size - 5]
-
-  for beat, row in rows {
-    cries = cry("You drop", row, 9, your_hand) + cry("Rival drops", row, 31, rival_hand)
-    expect row[..5].trim() == "{beat + 1}"
-    expect row[min(50, row.size)..] == cries.join(" ")
+  bill = random_bill(seed, opener)
+  show = bill.show(length)
+  for beat, row in show.beats {
+    cries = bill.yours.cry("You drop", row) + bill.rivals.cry("Rival drops", row)
+    expect row[..beat_number_width].trim() == "{beat + 1}"
+    expect row[min(cries_column, row.size)..] == cries.join(" ")
   }
 
-  expect_tally(lines[lines.size - 4], rows, 9, your_hand)
-  expect_tally(lines[lines.size - 3], rows, 31, rival_hand)
+  for side in [bill.yours, bill.rivals] {
+    for at, hoop in side.hand {
+      sign = if show.beats.any(row => side.cell(row, at) == 'X') { "-" } else { "+" }
+      expect show.ending[side.tally_line].contains("{letter(hoop.id)} {sign}{hoop.applause} ")
+    }
+  }
 }
 
 test "a short show is the full one, cut once both routines are played and no fall is left" (
   seed: u32,
   opener: Performer,
 ) {
-  draft = random_draft(seed, opener)
-  var rng = random.new(seed)
-  yours = random_routine(draft.hand(:you), edit rng)
-  rivals = random_routine(draft.hand(:rival), edit rng)
-  full = perform(draft, yours, rivals, :full)
+  bill = random_bill(seed, opener)
+  full = bill.show(:full)
+  once_through = max(bill.yours.routine.size, bill.rivals.routine.size)
 
-  var rows = copy full[9..full.size - 5]
-  while rows.size > max(yours.size, rivals.size) and not rows[rows.size - 1].contains("X") {
-    _ = rows.pop()
-  }
+  var rows = copy full.beats
+  while rows.size > once_through and not rows[rows.size - 1].contains("X") { _ = rows.pop() }
 
-  expect perform(draft, yours, rivals, :short) == full[..9] + rows + full.last_items(5)
+  expect bill.show(:short).lines() == full.heading + rows + full.ending
 }

@@ -87,10 +87,10 @@ fn expect_table(lines: [Text], title: Str, unsorted: [Hoop]) {
 
 // Plays your turns at random.
 fn Spectator.draft(edit self, edit duel: Duel, passes: Bool, edit rng: random.Rng) {
-  if passes { @watch_turns(duel.respond("pass")) }
+  if passes { @watch_turns(duel.respond("pass").lines()) }
   for _ in 0..3 {
     pair = rng.sample(@rack(), 2).sorted_by(hoop => hoop.applause)
-    @watch_turns(duel.respond("{letter(pair[1].id)} {letter(pair[0].id)}"))
+    @watch_turns(duel.respond("{letter(pair[1].id)} {letter(pair[0].id)}").lines())
     expect @yours.has(pair[1]) and @rivals.has(pair[0])
   }
 
@@ -100,15 +100,15 @@ fn Spectator.draft(edit self, edit duel: Duel, passes: Bool, edit rng: random.Rn
 // The hint has to describe the routine that `solve` writes, and no routine may score more.
 fn Spectator.check_help(self, edit duel: Duel) {
   best = highest_score(@yours)
-  hint = line_after(duel.respond("hint"), "The best that you can score is {best}: ")
-  routine: Routine = letters_in(line_after(duel.respond("solve"), "Rehearsing "))
+  hint = line_after(duel.respond("hint").lines(), "The best that you can score is {best}: ")
+  routine: Routine = letters_in(line_after(duel.respond("solve").lines(), "Rehearsing "))
   expect routine.all(id => @yours.has(@hoops[id])) and score(@yours, routine) == best
   expect hint.contains("in a routine of {routine.size} beat")
   expect letters_in(hint) == @yours.map(hoop => hoop.id).filter(id => not routine.has(id)).sorted()
 }
 
 fn Spectator.check_rehearsal(self, edit duel: Duel, routine: Routine) {
-  lines = duel.respond(routine.map(id => "{letter(id)}").join(" "))
+  lines = duel.respond(routine.map(id => "{letter(id)}").join(" ")).lines()
   var falls = 0
   for hoop in @yours {
     fell = fall_beat(routine, hoop) else continue
@@ -119,12 +119,12 @@ fn Spectator.check_rehearsal(self, edit duel: Duel, routine: Routine) {
   headline = if falls == 0 { "Safe: every hoop stays up." } else { "Not every hoop stays up." }
   expect lines[1] == "{headline} This would score {score(@yours, routine)}."
   expect lines.size == falls + 3
-  expect letters_in(line_after(duel.respond(""), "Type go to perform ")) == routine
+  expect letters_in(line_after(duel.respond("").lines(), "Type go to perform ")) == routine
 }
 
 fn Spectator.watch_show(self, edit duel: Duel, yours: Routine) {
   @check_rehearsal(edit duel, yours)
-  lines = duel.respond("go")
+  lines = duel.respond("go").lines()
   expect letters_in(line_after(lines, "You perform ")) == yours
 
   rivals: Routine = letters_in(line_after(lines, "Rival performs "))

@@ -31,9 +31,6 @@ pub fn undo_leaves_no_trace(
   proof_only(identical(duel, before))
 }
 
-// From the blank line under the last beat, through the scores and the winner, to the last line.
-const lines_below_the_beats = 8
-
 // `short` prints what `go` does, less some of the last beats, so it has the same scores and winner.
 pub fn short_only_leaves_out_beats(take duel: Duel, short: [u8], go: [u8]) -> ProofOnly<Bool> {
   proved require not duel.has_left() and parse(short) == :word(:short) and parse(go) == :word(:go)
@@ -47,6 +44,9 @@ pub fn short_only_leaves_out_beats(take duel: Duel, short: [u8], go: [u8]) -> Pr
     duel.draft,
     routine,
     duel.outlook.best_routine(hand_set(duel.draft, :rival)),
+    Afterword { remark: duel.remark(routine), seed: duel.seed, skill: duel.skill },
   )
-  proof_only(is_cut_from(cut, full, lines_below_the_beats))
+  proof_only(
+    cut is :show(cut_show) and full is :show(full_show) and is_cut_from(cut_show, full_show)
+  )
 }
