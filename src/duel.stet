@@ -4,7 +4,7 @@ part proofs/duel
 
 import random
 import ./board { board, describe }
-import ./command { Command, Spacing, has_letters_apart, parse }
+import ./command { Spacing, has_letters_apart, parse }
 import ./draft { Draft, Move, Refusal, turn_count }
 import ./hoop { HoopId, deal, hoop_count, letter }
 import ./judge { earnings, is_best_act, is_unbeatable, score }
@@ -34,9 +34,7 @@ type Stage = preparing | rehearsed(Routine) | left
 
 pub type Duel { seed: Int, skill: Skill, draft: Draft, outlook: Outlook, stage: Stage = :preparing }
   claim @outlook.hoops == @draft.hoops
-  claim if @stage is :rehearsed(routine) {
-    @draft.is_over() and every id in routine { @draft.places[id] == :held(:you) }
-  }
+  claim if @stage is :rehearsed(routine) { @draft.is_over() and are_yours(@draft, routine) }
 
 pub fn Duel.new(seed: Int, skill: Skill) -> Duel {
   claim awaits_you(result.draft) and result.skill == skill
@@ -48,65 +46,12 @@ pub fn Duel.new(seed: Int, skill: Skill) -> Duel {
 
 pub fn Duel.has_left(self) -> Bool { @stage == :left }
 
+// The rules that these claims name are in duel/rules.stet.
 pub fn Duel.respond(edit self, line: [u8]) -> Reply {
   require not @has_left()
+  claim is_right_change(old self, line, self)
+  claim is_right_reply(self, line, result)
   claim if awaits_you(old @draft) { awaits_you(@draft) }
-  claim keeps_hands(old @draft, @draft) or parse(line) is :word(:next | :undo)
-  claim @skill == old @skill
-
-  // Asking costs nothing, and nor does a show or a refused line.
-  claim acts_on(old self, parse(line)) or identical(self, old self)
-
-  // Only `quit` leaves.
-  claim @has_left() == (parse(line) == :word(:quit))
-
-  // Only a routine or `solve` replaces the one that you rehearsed. `next` and `undo` forget it.
-  claim if parse(line) is not :hoops(_, _) | :word(:solve | :next | :undo) {
-    @has_left() or @stage == old @stage
-  }
-
-  // Apart from these three words, no hoop moves until you type letters apart.
-  claim @draft == old @draft
-    or parse(line) is :word(:pass | :next | :undo)
-    or has_letters_apart(line)
-
-  claim if parse(line) == :word(:go) { result == @put_on_show(:full) }
-  claim if parse(line) == :word(:short) { result == @put_on_show(:short) }
-  claim if parse(line) == :word(:why) and @draft.is_over() {
-    result == :answer(review(@draft, @outlook))
-  }
-
-  // `undo` goes back to just before your latest move, which is any other change to the draft.
-  claim if parse(line) == :word(:undo) {
-    every earlier: Draft {
-      if is_one_move_on(earlier, old @draft) {
-        identical(self, Duel { ..old self, draft: earlier, stage: :preparing })
-      }
-    }
-  } else if parse(line) != :word(:next) and awaits_you(old @draft) {
-    identical(self, Duel { ..old self, draft: @draft, stage: @stage })
-      and (@draft == old @draft or is_one_move_on(old @draft, @draft))
-  }
-
-  // A routine stands only if you just rehearsed it, or if it stood before and no hoop has moved.
-  claim if @stage is :rehearsed(routine) {
-    @draft == old @draft
-      and (old @stage == @stage
-        or parse(line) == :word(:solve)
-        or (parse(line) is :hoops(ids, _) and ids == routine))
-  }
-
-  // `next` is a fresh start, so nothing carries over.
-  claim if parse(line) == :word(:next) {
-    identical(self, Duel.new(next_seed(old @seed), old @skill)) and result == :answer(@opening())
-  }
-
-  // Unless you gave a command, `go` would now perform what you just typed, or you're told what.
-  claim if parse(line) is not :word(_) and @stage is :rehearsed(routine) {
-    (parse(line) is :hoops(ids, _) and ids == routine)
-      or (result is :answer(lines)
-        and lines.last() == "Type go to perform {spell(routine)}, or rehearse another.")
-  }
 
   answer: List<Text> = match parse(line) {
     :blank => [@prompt()]

@@ -4,7 +4,7 @@ part of duel
 const clash_warning: Str = "That gift clashes! No routine can keep all of your hoops up now."
 
 fn Duel.pass(edit self) -> List<Text> {
-  claim if awaits_you(old @draft) { @draft == old @draft or is_one_move_on(old @draft, @draft) }
+  claim identical(self, old self) or makes_one_move(old self, self)
 
   if @draft.turns_taken > 0 { return ["You can only pass before the first turn."] }
 
@@ -13,18 +13,7 @@ fn Duel.pass(edit self) -> List<Text> {
 }
 
 fn Duel.take_turn(edit self, ids: [HoopId], spacing: Spacing) -> List<Text> {
-  claim if ids is [keep, toss]
-      and spacing == :apart
-      and not (old @draft).is_over()
-      and is_legal(old @draft, old @draft.places, Move { keep, toss }) {
-    if awaits_you(old @draft) {
-      @draft.places[keep] == :held(:you) and @draft.places[toss] == :held(:rival)
-    }
-  } else {
-    identical(self, old self)
-  }
-
-  claim if awaits_you(old @draft) { @draft == old @draft or is_one_move_on(old @draft, @draft) }
+  claim identical(self, old self) or makes_one_move(old self, self)
 
   [keep, toss] = ids else return ["Name two hoops: one to keep, then a cheaper one to toss."]
   if spacing == :together {

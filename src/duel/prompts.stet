@@ -56,5 +56,7 @@ fn Duel.prompt(self) -> Text {
 
 // If you meant to replace a rehearsed routine, you need to know that it still stands.
 fn Duel.refuse_typo(self, reason: Str) -> List<Text> {
+  claim names_any_rehearsed_routine(self, result)
+
   if @stage is :rehearsed(_) { [reason, @prompt()] } else { [reason] }
 }

@@ -4,13 +4,13 @@ part of duel
 fn Duel.try_routine(edit self, routine: Routine) -> List<Text> {
   proved require @draft.is_over()
 
-  // A routine is taken exactly when it's all your own hoops, and it's tried on your whole hand.
-  claim if every id in routine { @draft.places[id] == :held(:you) } {
+  // Your own hoops are tried on your whole hand. Any other routine just gets its refusal.
+  claim if are_yours(@draft, routine) {
     @stage == :rehearsed(routine)
       and result.size >= 2
       and result[1].starts_with("Safe") == keeps_up(routine, @draft.hand(:you))
   } else {
-    identical(self, old self) and result.size == if @stage is :rehearsed(_) { 2 } else { 1 }
+    result.size == if @stage is :rehearsed(_) { 2 } else { 1 }
   }
 
   if routine.first_where(id => @draft.places[id] != :held(:you)) is some(stray) {

@@ -19,6 +19,7 @@ fn Duel.put_on_show(self, length: Length) -> Reply {
 
   :rehearsed(routine) =
     @stage else return :answer(["You haven't rehearsed a routine yet.", @prompt()])
+
   rival_routine = @outlook.best_routine(hand_set(@draft, :rival))
   afterword = Afterword { remark: @remark(routine), seed: @seed, skill: @skill }
   :show(perform(@draft, routine, rival_routine, length, afterword))

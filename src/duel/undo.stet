@@ -2,10 +2,8 @@
 part of duel
 
 fn Duel.undo(edit self) -> List<Text> {
-  claim identical(self, old self) or (@stage == :preparing and @draft.mover() == :you)
-  claim every earlier: Draft {
-    if is_one_move_on(earlier, old @draft) { @draft == earlier and @stage == :preparing }
-  }
+  claim identical(self, old self)
+    or (takes_back_one_move(old self, self) and @draft.mover() == :you)
 
   movers = List.filled_by(@draft.turns_taken, turn => @draft.mover_on(turn))
 
