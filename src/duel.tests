@@ -6,7 +6,37 @@ import ./search { safe_routine }
 // The lines that are printed when this one is typed.
 fn Duel.reply_to(edit self, line: [u8]) -> List<Text> { @respond(line).lines() }
 
-fn Duel.say(edit self, line: Str) -> Text { @reply_to(line).join("\n") }
+fn Duel.say(edit self, line: [u8]) -> Text { @reply_to(line).join("\n") }
+
+fn Duel.say_all(edit self, lines: [Str]) {
+  for line in lines { _ = @say(line) }
+}
+
+fn duel_after(seed: Int, skill: Skill, lines: [Str]) -> Duel {
+  var duel = Duel.new(seed, skill)
+  duel.say_all(lines)
+  duel
+}
+
+fn line_of(move: Move) -> Text { "{letter(move.keep)} {letter(move.toss)}" }
+
+// Keeps the dearest hoop on the rack, tosses the next dearest, and returns the reply.
+fn Duel.grab_dearest(edit self) -> Text {
+  rack = @draft.hoops_in(:rack)
+  @say(line_of(Move { keep: rack[0].id, toss: rack[1].id }))
+}
+
+fn Duel.finish_draft(edit self) {
+  while not @draft.is_over() { expect @grab_dearest().starts_with("You keep") }
+}
+
+// Against the pro, these leave you with A, B, D, E, I and L, whose limits are 3, 3, 4, 5, 6 and 7.
+const moves_in_deal_7: List<Str> = ["a n", "b m", "e k"]
+
+const needs_a_space: Str = "Put a space between the hoop to keep and the hoop to toss."
+const not_understood: Str = "Type hoops by their letters, or type help for the commands."
+const nothing_rehearsed: Str = "You haven't rehearsed a routine yet."
+const nothing_to_undo: Str = "There's nothing to take back."
 
 test "the rival answers a turn with two of its own" {
   var duel = Duel.new(7, :pro)
@@ -24,8 +54,7 @@ test "the rival answers a turn with two of its own" {
 }
 
 test "a refused line says why, and doesn't cost the turn" {
-  var duel = Duel.new(7, :pro)
-  _ = duel.say("a n")
+  var duel = duel_after(7, :pro, ["a n"])
   before = duel.draft
   expect duel.say("b") == "Name two hoops: one to keep, then a cheaper one to toss."
   expect duel.say("b c") == "C has already left the rack."
@@ -34,8 +63,6 @@ test "a refused line says why, and doesn't cost the turn" {
   expect duel.say("pass") == "You can only pass before the first turn."
   expect duel.draft == before
 }
-
-const needs_a_space: Str = "Put a space between the hoop to keep and the hoop to toss."
 
 test "a stray word doesn't spend your turn" {
   var duel = Duel.new(7, :pro)
@@ -116,12 +143,7 @@ test "the board doesn't say that a hoop of limit 3 needs at least 34% of the bea
 }
 
 test "a pass can't start the draft again, after the rival's opening or at the end" {
-  var duel = drafted_duel()
-  if each(false, true) {
-    duel = Duel.new(7, :pro)
-    _ = duel.say("pass")
-  }
-
+  var duel = duel_after(7, :pro, each(moves_in_deal_7, ["pass"]))
   before = duel.draft
   expect duel.say("pass") == "You can only pass before the first turn."
   expect duel.draft == before
@@ -140,9 +162,10 @@ test "in a duel, the star's replies give nothing away, whoever opens" {
 
   while not duel.draft.is_over() {
     rack = duel.draft.hoops_in(:rack)
+    move = Move { keep: rack[1].id, toss: rack[3].id }
     var before_reply = copy duel.draft
-    before_reply.play(Move { keep: rack[1].id, toss: rack[3].id })
-    _ = duel.say("{letter(rack[1].id)} {letter(rack[3].id)}")
+    before_reply.play(move)
+    _ = duel.say(line_of(move))
     expect model.lead(duel.draft) == model.lead(before_reply)
   }
 }
@@ -152,8 +175,7 @@ test "a gift is said to clash only if no routine can keep the hand up" {
   for seed in 0..10 {
     var duel = Duel.new(seed, :pro)
     while not duel.draft.is_over() {
-      rack = duel.draft.hoops_in(:rack)
-      reply = duel.say("{letter(rack[0].id)} {letter(rack[1].id)}")
+      reply = duel.grab_dearest()
       if reply.contains("clashes") {
         clashes += 1
         expect reply.count("clashes") == 1 and safe_routine(duel.draft.hand(:you)) is none
@@ -164,15 +186,8 @@ test "a gift is said to clash only if no routine can keep the hand up" {
   expect clashes > 0
 }
 
-// Leaves you with A, B, D, E, I and L, whose limits are 3, 3, 4, 5, 6 and 7.
-fn drafted_duel() -> Duel {
-  var duel = Duel.new(7, :pro)
-  for line in ["a n", "b m", "e k"] { _ = duel.say(line) }
-  duel
-}
-
 test "after the draft, a row of your own hoops is rehearsed" {
-  var duel = drafted_duel()
+  var duel = duel_after(7, :pro, moves_in_deal_7)
   expect duel.say("a b d").contains("This would score 30.")
 
   reminder = "Type go to perform A B D (3 beats), or rehearse another."
@@ -181,9 +196,9 @@ test "after the draft, a row of your own hoops is rehearsed" {
 }
 
 test "go performs the last routine that was accepted, and the duel stays on" {
-  var duel = drafted_duel()
-  expect duel.say("go").starts_with("You haven't rehearsed a routine yet.")
-  for line in ["a", "a b d", "a b c"] { _ = duel.say(line) }
+  var duel = duel_after(7, :pro, moves_in_deal_7)
+  expect duel.say("go").starts_with(nothing_rehearsed)
+  duel.say_all(["a", "a b d", "a b c"])
 
   show = duel.say("go")
   expect show.contains("You perform A B D (3 beats).")
@@ -192,7 +207,7 @@ test "go performs the last routine that was accepted, and the duel stays on" {
 }
 
 test "after a show you can perform the same routine again, or another, or go back" {
-  var duel = duel_after(7, :pro, ["a n", "b m", "e k", "abd", "undo", "f k"])
+  var duel = duel_after(7, :pro, moves_in_deal_7 + ["abd", "undo", "f k"])
   expect duel.say("abe") == "E isn't one of your hoops."
   _ = duel.say("abf")
   show = duel.say("go")
@@ -204,14 +219,11 @@ test "after a show you can perform the same routine again, or another, or go bac
   _ = duel.say("solve")
   expect duel.say("go").contains("Your rival wins, 52 to 38.")
   expect duel.say("undo").starts_with("You take back keeping F and tossing K.")
-  expect duel.say("go").starts_with("You haven't rehearsed a routine yet.")
+  expect duel.say("go").starts_with(nothing_rehearsed)
 }
 
-const not_understood: Str = "Type hoops by their letters, or type help for the commands."
-
 test "after a typo, you're told which routine go would still perform" {
-  var duel = Duel.new(370, :pro)
-  for line in ["a b", "c e", "g h"] { _ = duel.say(line) }
+  var duel = duel_after(370, :pro, ["a b", "c e", "g h"])
   expect duel.reply_to("acb") == ["B isn't one of your hoops."]
   expect duel.reply_to("acx") == [not_understood]
 
@@ -223,8 +235,7 @@ test "after a typo, you're told which routine go would still perform" {
 }
 
 test "the routine that's named after a typo is the latest, whether it's yours or solve's" {
-  var duel = Duel.new(370, :pro)
-  for line in ["a b", "c e", "g h", "ac", "hint", "solve"] { _ = duel.say(line) }
+  var duel = duel_after(370, :pro, ["a b", "c e", "g h", "ac", "hint", "solve"])
   reminder = "Type go to perform A G K A M G A N K A G M A N (14 beats), or rehearse another."
   expect duel.reply_to("b") == ["B isn't one of your hoops.", reminder]
   expect duel.reply_to("go on") == [not_understood, reminder]
@@ -235,8 +246,7 @@ test "the routine that's named after a typo is the latest, whether it's yours or
 }
 
 test "a line that isn't a routine leaves the rehearsed one in place" {
-  var duel = drafted_duel()
-  _ = duel.say("b a")
+  var duel = duel_after(7, :pro, moves_in_deal_7 + ["b a"])
   _ = duel.say(each("hint", "look", "help", "pass", "short", "why", "", "what?"))
   expect duel.say("go").contains("You perform B A (2 beats).")
 }
@@ -248,7 +258,7 @@ test "the draft's hint is a legal move, and doesn't change the rival's replies" 
   expect hinted.say("hint").ends_with("and toss {letter(move.toss)}.")
   expect hinted.say("solve") == "Finish the draft first, or type hint."
 
-  line = "{letter(move.keep)} {letter(move.toss)}"
+  line = line_of(move)
   reply = hinted.say(line)
   expect reply.starts_with("You keep") and reply == unaided.say(line)
 }
@@ -308,11 +318,7 @@ test "a late first push drops a hoop from a hand that can all stay up, and solve
 
 test "a show ends with how to play the same duel again, and what you can do now" {
   var duel = Duel.new(-12, :rookie)
-  while not duel.draft.is_over() {
-    rack = duel.draft.hoops_in(:rack)
-    _ = duel.say("{letter(rack[0].id)} {letter(rack[1].id)}")
-  }
-
+  duel.finish_draft()
   _ = duel.say("solve")
   expect duel.reply_to("go").last_items(2) == [
     "To play this deal again: --seed -12 --rival rookie",
@@ -321,7 +327,7 @@ test "a show ends with how to play the same duel again, and what you can do now"
 }
 
 test "the routine's hint gives the target, and solve reaches it" {
-  var duel = drafted_duel()
+  var duel = duel_after(7, :pro, moves_in_deal_7)
   expect duel.say("hint")
     == "The best that you can score is 30: give up E, I, L, in a routine of 3 beats."
   expect duel.say("solve").contains("This would score 30.")
@@ -329,8 +335,7 @@ test "the routine's hint gives the target, and solve reaches it" {
 }
 
 test "of two choices that score the same, the dearest hoop is given up, though it takes longer" {
-  var duel = Duel.new(370, :pro)
-  for line in ["a b", "c e", "g h"] { _ = duel.say(line) }
+  var duel = duel_after(370, :pro, ["a b", "c e", "g h"])
   expect duel.say("ac").contains("This would score 20.")
   expect duel.say("hint")
     == "The best that you can score is 20: give up C, in a routine of 14 beats."
@@ -338,15 +343,8 @@ test "of two choices that score the same, the dearest hoop is given up, though i
 }
 
 test "after a weak act, the best one is shown" {
-  var duel = drafted_duel()
-  _ = duel.say("a")
+  var duel = duel_after(7, :pro, moves_in_deal_7 + ["a"])
   expect duel.say("go").contains("Your hoops could have scored 30, with A B D (3 beats).")
-}
-
-fn duel_after(seed: Int, skill: Skill, lines: [Str]) -> Duel {
-  var duel = Duel.new(seed, skill)
-  for line in lines { _ = duel.say(line) }
-  duel
 }
 
 const review_of_deal_7: Str = """
@@ -362,7 +360,7 @@ const review_of_deal_7: Str = """
 
 test "why reviews a finished draft, whatever you rehearsed" {
   var duel = Duel.new(7, :pro)
-  for line in ["a n", "b m", "e k"] {
+  for line in moves_in_deal_7 {
     expect duel.say("why") == "Finish the draft first, or type hint."
     _ = duel.say(line)
   }
@@ -387,7 +385,7 @@ test "why gives no line to a pass, or to a move that was taken back" {
     "You drafted perfectly.",
   ]
 
-  for line in ["undo", "undo", "undo", "m n", "k l", "f g"] { _ = duel.say(line) }
+  duel.say_all(["undo", "undo", "undo", "m n", "k l", "f g"])
   expect duel.reply_to("why") == [
     "With perfect play, you start level.",
     "1. Rival kept A and tossed B: you're level.",
@@ -455,7 +453,7 @@ test "why names a pass ahead of an equally costly turn, and not once it's taken 
     "Your costliest choice was to pass.",
   ]
 
-  for line in ["undo", "undo", "undo", "undo", "a n", "b m", "e k"] { _ = duel.say(line) }
+  duel.say_all(["undo", "undo", "undo", "undo"] + moves_in_deal_7)
   expect duel.say("why") == review_of_deal_7
 }
 
@@ -489,11 +487,7 @@ test "why doesn't blame a pass that was the better choice" {
 
 // Makes the best move on each of your turns, and returns the review.
 fn Duel.review_of_best_moves(edit self) -> List<Text> {
-  while not @draft.is_over() {
-    move = @computer_move(:star)
-    _ = @say("{letter(move.keep)} {letter(move.toss)}")
-  }
-
+  while not @draft.is_over() { _ = @say(line_of(@computer_move(:star))) }
   @reply_to("why")
 }
 
@@ -531,8 +525,6 @@ test "of opening and passing on one deal, why blames the one that starts lower, 
   }
 }
 
-const nothing_to_undo: Str = "There's nothing to take back."
-
 test "undo takes back your moves one at a time, with the rival's replies, and shows the board" {
   var duel = Duel.new(7, :pro)
   expect duel.say("undo") == nothing_to_undo
@@ -563,23 +555,21 @@ test "undoing your first move after a pass leaves the pass standing" {
 }
 
 test "undo forgets the rehearsed routine, even if you then draft the same hand" {
-  var duel = drafted_duel()
-  _ = duel.say("abd")
+  var duel = duel_after(7, :pro, moves_in_deal_7 + ["abd"])
   expect duel.say("undo").ends_with("such as E K.")
-  expect duel.say("go").starts_with("You haven't rehearsed a routine yet.")
+  expect duel.say("go").starts_with(nothing_rehearsed)
   expect duel.reply_to("?") == [not_understood]
 
   _ = duel.say(each("e k", "f k"))
-  expect duel.say("go").starts_with("You haven't rehearsed a routine yet.")
+  expect duel.say("go").starts_with(nothing_rehearsed)
 }
 
 test "next forgets the draft and the rehearsed routine" {
-  var duel = drafted_duel()
-  for line in ["abd", each("look", "go")] { _ = duel.say(line) }
+  var duel = duel_after(7, :pro, moves_in_deal_7 + ["abd", each("look", "go")])
   fresh = Duel.new(8, :pro)
   expect duel.reply_to(" Next ") == fresh.opening() and duel == fresh
   expect duel.say("undo") == nothing_to_undo
-  expect duel.say("go").starts_with("You haven't rehearsed a routine yet.")
+  expect duel.say("go").starts_with(nothing_rehearsed)
 }
 
 const short_show_of_deal_7: Str = """
@@ -620,8 +610,7 @@ fn Duel.check_short(edit self, beats: Int) {
 }
 
 test "short plays both routines through once, and go still plays the full show" {
-  var duel = drafted_duel()
-  _ = duel.say("solve")
+  var duel = duel_after(7, :pro, moves_in_deal_7 + ["solve"])
   expect duel.say("short") == "\n{short_show_of_deal_7}"
   expect duel.reply_to("go").count(line => line.contains(" | ")) == 3 + 16
   duel.check_short(beats: 7)
@@ -664,7 +653,7 @@ test "short runs on to a later fall, whoever's that is" {
   expect duel.say("short").contains("You drop N!\n\n")
 
   // These have 8 and 7, and D only falls where its routine repeats.
-  duel = duel_after(7, :pro, ["a n", "b m", "e k", "abdabdbb"])
+  duel = duel_after(7, :pro, moves_in_deal_7 + ["abdabdbb"])
   duel.check_short(beats: 10)
   expect duel.say("short").contains("You drop D!\n\n")
 }
@@ -672,15 +661,15 @@ test "short runs on to a later fall, whoever's that is" {
 test "with no routine rehearsed since your hand changed, short replies as go does" {
   lines: List<Str> = each(
     [],
-    ["a n", "b m", "e k"],
-    ["a n", "b m", "e k", "abd", "undo"],
-    ["a n", "b m", "e k", "abd", "undo", "e k"],
-    ["a n", "b m", "e k", "abd", "undo", "f k"],
-    ["a n", "b m", "e k", "abd", "short", "next"],
+    moves_in_deal_7,
+    moves_in_deal_7 + ["abd", "undo"],
+    moves_in_deal_7 + ["abd", "undo", "e k"],
+    moves_in_deal_7 + ["abd", "undo", "f k"],
+    moves_in_deal_7 + ["abd", "short", "next"],
   )
   var duel = duel_after(7, :pro, lines)
   reply = duel.say("short")
-  expect reply.starts_with("You haven't rehearsed a routine yet.") and reply == duel.say("go")
+  expect reply.starts_with(nothing_rehearsed) and reply == duel.say("go")
 }
 
 test "short is read like any other word, and the prompt still names only go" {
@@ -771,7 +760,7 @@ test "in the draft, the prompt gives the turns to come and a move to try" {
 }
 
 test "after the draft, the prompt asks for a routine, and then names the one that's rehearsed" {
-  var duel = drafted_duel()
+  var duel = duel_after(7, :pro, moves_in_deal_7)
   duel.check_prompt(last_board_of_deal_7, [
     "Write a routine of any length, with a hoop for each beat, such as A B D E I L.",
     "You'll see it rehearsed before you perform. For help, type hint or solve.",
@@ -821,13 +810,6 @@ fn Duel.check_answer(edit self, input: Input) {
   expect is_confirmed or (@draft, @stage) == before
 }
 
-fn Duel.finish_draft(edit self) {
-  while not @draft.is_over() {
-    rack = @draft.hoops_in(:rack)
-    expect @say("{letter(rack[0].id)} {letter(rack[1].id)}").starts_with("You keep")
-  }
-}
-
 test "whatever is typed gets an answer, and the duel can still be finished" (
   seed: Int,
   early: List<Input>,
@@ -857,7 +839,7 @@ fn Duel.advancing_line(self, first: u8, second: u8) -> Text {
   var hoops = if @draft.is_over() { @draft.hand(:you) } else { @draft.hoops_in(:rack) }
   one = hoops.remove(first % hoops.size).id
   other = hoops[second % hoops.size].id
-  "{letter(min(one, other))} {letter(max(one, other))}"
+  line_of(Move { keep: min(one, other), toss: max(one, other) })
 }
 
 test "after undo, the duel is one in which that move was never made" (
@@ -895,7 +877,7 @@ test "whatever came before it, a typo names the routine that go performs, if the
   inputs: Inputs,
   has_stray_hoop: Bool,
 ) {
-  var duel = drafted_duel(), standing: Text? = none
+  var duel = duel_after(7, :pro, moves_in_deal_7), standing: Text? = none
   for input in inputs {
     if input is :word(:quit) { continue }
     reply = duel.reply_to(duel.line_for(input))
@@ -931,8 +913,7 @@ test "after a pass you have the last turn, and a loose hand can all stay up" {
   var reply = duel.say("pass")
   for turn in 1..=3 {
     expect reply.contains("Your turn (the last).") == (turn == 3)
-    rack = duel.draft.hoops_in(:rack)
-    reply = duel.say("{letter(rack[0].id)} {letter(rack[1].id)}")
+    reply = duel.grab_dearest()
   }
 
   expect duel.say("hint").ends_with("keep every hoop up, in a routine of 6 beats.")
