@@ -779,12 +779,23 @@ test "help lists every word" {
 }
 
 // Something that a player might type.
-type Input = word(Word) | pair(HoopId, Filler?, HoopId) | own_hoops(List<u8>) | noise(List<u8>)
+type Input =
+  | word(Word)
+  | advance(u8, u8)  // a legal move, or two of your own hoops once the draft is over
+  | pair(HoopId, Filler?, HoopId)
+  | own_hoops(List<u8>)
+  | noise(List<u8>)
 
 fn Duel.line_for(self, input: Input) -> List<u8> {
   hand = @draft.hand(:you)
   match input {
     :word(word) => word.name.bytes
+    :advance(first, second) => {
+      var hoops = if @draft.is_over() { hand } else { @draft.hoops_in(:rack) }
+      one = hoops.remove(first % hoops.size).id
+      other = hoops[second % hoops.size].id
+      line_of(Move { keep: min(one, other), toss: max(one, other) }).bytes
+    }
     :pair(keep, between, toss) => "{letter(keep)}{between?.text else ""}{letter(toss)}".bytes
     :own_hoops(_) if hand.is_empty() => []
     :own_hoops(picks) => picks.map(pick => u8('a' + hand[pick % hand.size].id))
@@ -832,36 +843,27 @@ test "whatever is typed gets an answer, and the duel can still be finished" (
   expect duel.say("go").contains("No routine scores more with your hoops.")
 }
 
-// `advance` makes a legal move, or rehearses a routine once the draft is over.
-type Step = advance(u8, u8) | undo | pass | hint | solve | go | short
-
-fn Duel.advancing_line(self, first: u8, second: u8) -> Text {
-  var hoops = if @draft.is_over() { @draft.hand(:you) } else { @draft.hoops_in(:rack) }
-  one = hoops.remove(first % hoops.size).id
-  other = hoops[second % hoops.size].id
-  line_of(Move { keep: min(one, other), toss: max(one, other) })
-}
+// Most other inputs are refused, and would leave too little to undo.
+type PlayInput = Input
+  where it is :advance(_, _) | :word(:undo | :pass | :hint | :solve | :go | :short)
 
 test "after undo, the duel is one in which that move was never made" (
   seed: Int,
-  steps: List<Step>,
+  passes: Bool,
+  inputs: List<PlayInput>,
 ) {
   fresh = Duel.new(seed, if seed % 2 == 0 { :rookie } else { :pro })
-  var duel = copy fresh, standing = List<Text>()
-  for step in steps {
-    line: Text = match step {
-      :advance(first, second) => duel.advancing_line(first, second)
-      :undo => "undo"
-      :pass => "pass"
-      :hint => "hint"
-      :solve => "solve"
-      :go => "go"
-      :short => "short"
-    }
+  start: List<PlayInput> = if passes { [:word(:pass)] } else { [] }
 
+  // This takes back three moves and a pass, and then finds nothing left.
+  all_the_way_back: List<PlayInput> = List.filled(5, :word(:undo))
+
+  var duel = copy fresh, standing = List<List<u8>>()
+  for input in start + inputs + all_the_way_back {
+    line = duel.line_for(input)
     reply = duel.say(line)
     if reply.starts_with("You keep") or reply.starts_with("Rival keeps") { standing.push(line) }
-    if step != :undo { continue }
+    if input != :word(:undo) { continue }
 
     expect (reply == nothing_to_undo) == (standing.pop() is none)
     var replayed = copy fresh
