@@ -1,6 +1,6 @@
 // The duel that's being played. It takes the player's lines and returns the lines to print.
 part duel/hints, duel/moves, duel/prompts, duel/routines, duel/rules, duel/shows, duel/undo
-part proofs/duel
+part duel/why, proofs/duel
 
 import random
 import ./board { board, describe }
@@ -66,7 +66,7 @@ pub fn Duel.respond(edit self, line: [u8]) -> Reply {
     :word(:short) => return @put_on_show(:short)
     :word(:solve) => @solve()
     :word(:undo) => @undo()
-    :word(:why) => if @draft.is_over() { review(@draft, @outlook) } else { [too_early] }
+    :word(:why) => @why()
     :hoops(ids, spacing) => if @draft.is_over() {
       @try_routine(ids)
     } else {
