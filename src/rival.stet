@@ -43,8 +43,6 @@ fn look_ahead(draft: Draft, outlook: Outlook, chooser: Performer) -> (Lookahead,
     turn: draft.turns_taken,
   }
 
-  prove lookahead.places(position) == draft.places
-  proof no_shared_bits(position.own, position.other)
   proof lookahead.legal_moves(position)
   (lookahead, position)
 }

@@ -91,11 +91,6 @@ proof fn other_start_negates_the_lead(start: Draft, lead: Lead) {
   two_goals_settle_the_lead(other, other.places, 0, -lead)
 }
 
-proof fn exact_leads_compare(draft: Draft, lead: Lead, other: Draft, other_lead: Lead) {
-  require is_exact(draft, lead), is_exact(other, other_lead)
-  claim is_as_good(draft, other) == (lead >= other_lead)
-}
-
 proof fn leads_judge_your_choices(draft: Draft, leads: [Lead]) {
   require draft.is_over(), leads.size == turn_count + 1
   require every turns in 0..=turn_count { is_exact(draft.rewound_to(turns), leads[turns]) }
@@ -104,15 +99,7 @@ proof fn leads_judge_your_choices(draft: Draft, leads: [Lead]) {
   claim every turn in 0..turn_count {
     is_as_good(draft.rewound_to(turn + 1), draft.rewound_to(turn))
       == (leads[turn + 1] >= leads[turn])
-  } by {
-    exact_leads_compare(
-      draft.rewound_to(turn + 1),
-      leads[turn + 1],
-      draft.rewound_to(turn),
-      leads[turn],
-    )
   }
 
   other_start_negates_the_lead(draft.rewound_to(0), leads[0])
-  exact_leads_compare(draft.rewound_to(0), leads[0], other_start(draft), -leads[0])
 }

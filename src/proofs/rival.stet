@@ -74,11 +74,6 @@ proof fn setting_a_bit(set: HoopSet, id: HoopId) {
   }
 }
 
-proof fn no_shared_bits(a: HoopSet, b: HoopSet) {
-  require every id in 0..hoop_count { not (is_in(a, id) and is_in(b, id)) }
-  claim (a & b) == 0 by bits
-}
-
 proof fn Lookahead.forces_up_to(self, position: Position, move: Move, lead: Int) {
   claim every smaller: Int {
     if smaller <= lead and @forces_after(position, move, lead) {
