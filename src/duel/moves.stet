@@ -13,7 +13,12 @@ fn Duel.pass(edit self) -> List<Text> {
 }
 
 fn Duel.take_turn(edit self, ids: [HoopId], spacing: Spacing) -> List<Text> {
-  claim identical(self, old self) or makes_one_move(old self, self)
+  // This is take_turn's share of is_right_change, whose proof is much steadier with it.
+  claim if ids is [keep, toss] and spacing == :apart and allows(old @draft, Move { keep, toss }) {
+    plays(old self, Move { keep, toss }, self)
+  } else {
+    identical(self, old self)
+  }
 
   [keep, toss] = ids else return ["Name two hoops: one to keep, then a cheaper one to toss."]
   if spacing == :together {

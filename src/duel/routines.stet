@@ -10,7 +10,9 @@ fn Duel.try_routine(edit self, routine: Routine) -> List<Text> {
       and result.size >= 2
       and result[1].starts_with("Safe") == keeps_up(routine, @draft.hand(:you))
   } else {
-    result.size == if @stage is :rehearsed(_) { 2 } else { 1 }
+    identical(self, old self)
+      and names_any_rehearsed_routine(self, result)
+      and result.size == if @stage is :rehearsed(_) { 2 } else { 1 }
   }
 
   if routine.first_where(id => @draft.places[id] != :held(:you)) is some(stray) {
