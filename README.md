@@ -92,7 +92,7 @@ also at a malformed deal or an impossible lead.
 
 **The rest is only tested,** often against slow, plain models.
 - The proofs don't rule out a crash or an endless search, or show that `why` answers within its two
-  seconds. The slowest known deals take up to 1.7 seconds.
+  seconds. The slowest known deals took about 0.6 seconds when they were last timed.
 - Reading your options and lines is tested, and so is most of the way from a proved rule to the
   screen: the board, the hints, the wording of scores and leads, and the show's rows and pace.
 - So are dealing, the order of the turns, `pass`, which deal `next` starts, and that typing `solve`

@@ -55,6 +55,7 @@ fn Position.rack(self) -> List<HoopId> {
   }
 
   var ids = List<HoopId>()
+  ids.reserve(hoop_count)
   for id in 0..hoop_count {
     invariant every each: HoopId { ids.has(each) == (each < id and @is_free(each)) }
 
@@ -69,6 +70,7 @@ fn Position.moves(self) -> List<Move> {
 
   rack = @rack()
   var moves = List<Move>()
+  moves.reserve(rack.size * (rack.size - 1) / 2)
   for at, keep in rack {
     invariant every move: Move {
       moves.has(move) == (@allows(move) and rack[..at].has(move.keep))
