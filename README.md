@@ -74,15 +74,16 @@ Here is some of what the game prints, with `...` where lines are left out.
 
 ## How sure it is
 
-**These rules are proved,** for every deal and for routines of any length.
+**The main rules are proved,** for every deal and for routines of any length.
+`stet prove --list-claims` lists all that is.
 - A hoop stays up exactly when no gap between its pushes exceeds its limit, including the gap where
   the routine repeats. A rehearsal says "Safe" exactly when all of your hoops stay up.
 - Both performers are scored by the same count, and the higher score wins. `go` and `short` perform
   the routine that you last rehearsed, last until every fall, and give the same result.
 - Only legal moves are accepted, and a refused line changes nothing. `undo` leaves the duel exactly as
   it was before your latest move or pass.
-- No routine scores more than the one that the computer writes. When it says that a gift clashes, no
-  routine can keep all of your hoops up. The star drafts perfectly.
+- The computer writes a best-scoring routine for a hand. When it says that a gift clashes, no routine
+  can keep all of your hoops up. The star drafts perfectly.
 - The leads that `why` works out are exact, and it says "You drafted perfectly." exactly when none of
   your choices gave anything away.
 
@@ -90,14 +91,14 @@ Here is some of what the game prints, with `...` where lines are left out.
 search finds is put through the proved rule for falls. The program would stop at one that failed, and
 also at a malformed deal or an impossible lead.
 
-**The rest is only tested,** often against slow, plain models.
+**Other things are only tested,** often against slow, plain models.
 - The proofs don't rule out a crash or an endless search, or show that `why` answers within its two
   seconds. The slowest known deals took about 0.6 seconds when they were last timed.
 - Reading your options and lines is tested, and so is most of the way from a proved rule to the
   screen: the board, the hints, the wording of scores and leads, and the show's rows and pace.
-- So are dealing, the order of the turns, `pass`, which deal `next` starts, and that typing `solve`
-  gets you the computer's routine.
-- So are how well the rookie and the pro draft, and the better moves and the costliest choice that
-  `why` names.
+- Tests also cover dealing, the order of the turns, that `pass` lets the rival open, which deal `next`
+  starts, and that typing `solve` gets you the computer's routine.
+- They check how well the rookie and the pro draft, and the better moves and the costliest choice
+  that `why` names.
 
 NOTES.md has the finer rules, and AGENTS.md has a map of the code.
