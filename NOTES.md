@@ -57,4 +57,4 @@
   of the deal.
 - `next` works at any time, and keeps the same rival. After the largest seed, 9223372036854775807,
   comes 0.
-- The end of the input is the same as `quit`, and both exit with 0.
+- Only `quit` or the end of the input leaves. They're the same, and both exit with 0.

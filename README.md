@@ -75,7 +75,7 @@ Here is some of what the game prints, with `...` where lines are left out.
 ## How sure it is
 
 **The main rules are proved,** for every deal and for routines of any length.
-`stet prove --list-claims` lists all that is.
+`stet prove --list-claims` gives the full list.
 - A hoop stays up exactly when no gap between its pushes exceeds its limit, including the gap where
   the routine repeats. A rehearsal says "Safe" exactly when all of your hoops stay up.
 - Both performers are scored by the same count, and the higher score wins. `go` and `short` perform
